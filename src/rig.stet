@@ -1,0 +1,160 @@
+// The hardware: where the lamps are, what they draw, and how fast they may turn.
+import ./arcs { Angle, SlotCount }
+import ./source { Line, Mistake }
+
+// The slot table's header has 16 bits for this count.
+pub const max_lamps = 65_535
+
+// These are far beyond any real rig, and keep the arithmetic within 64 bits.
+pub const max_micrometers = 100_000_000
+const max_microamps = 1_000_000_000
+const max_rpm = 1_000_000
+
+pub const microseconds_per_minute = 60_000_000
+
+// The controller's clock counts microseconds, and needs room to play slots early when it's behind.
+const min_slot_microseconds = 2
+
+pub type Micrometers = Int where 0 <= it <= max_micrometers
+pub type Microamps = Int where 0 <= it <= max_microamps
+pub type Rpm = Int where 1 <= it <= max_rpm
+pub type Bits = Int where 1 <= it <= 8
+
+pub type Direction = clockwise | counterclockwise
+
+// `angle` is where the lamp is when the sensor gives its pulse.
+pub data Lamp { radius: Micrometers, angle: Angle }
+
+// `channel` is what one color of one lamp draws at its top level, and `idle` what a dark lamp
+// draws.
+pub data Supply { channel: Microamps, idle: Microamps, limit: Microamps } where channel > 0
+
+pub data Speeds { slowest: Rpm, fastest: Rpm }
+
+pub data Rig {
+  lamps: List<Lamp>,  // in the order that they're wired
+  lamp_width: Micrometers,
+  slots: SlotCount,
+  bits: Bits,  // for each color of each lamp
+  direction: Direction,
+  supply: Supply,
+  speeds: Speeds,
+} where 1 <= lamps.size <= max_lamps, lamp_width > 0, lamps.size * supply.idle <= supply.limit
+
+// The lengths in microseconds of the shortest and longest turns that are allowed.
+pub fn Speeds.shortest_turn(self) -> Int { microseconds_per_minute.ceil_div(@fastest) }
+pub fn Speeds.longest_turn(self) -> Int { microseconds_per_minute / @slowest }
+
+pub fn millimeters(length: Micrometers) -> F64 { F64(length) / 1000.0 }
+
+// A rig file, as far as it has been read.
+type Draft {
+  lamps: List<Lamp> = [],
+  lamp_width: Micrometers? = none,
+  slots: SlotCount? = none,
+  bits: Bits? = none,
+  direction: Direction? = none,
+  channel: Microamps? = none,
+  idle: Microamps? = none,
+  limit: Microamps? = none,
+  speeds: Speeds? = none,
+}
+
+pub fn parse(text: Str) -> Rig {
+  var draft = Draft {}, seen = Set<Text>()
+  source.each_line(text, (edit line) => {
+    keyword = line.word("a setting")
+    if keyword is not "arm" | "strip" and not seen.add(keyword) {
+      fail line.mistake("'{keyword}' was already given")
+    }
+
+    draft.read_setting(keyword, edit line)
+  })
+
+  draft.finish()
+}
+
+fn Draft.read_setting(edit self, keyword: Str, edit line: Line) {
+  match keyword {
+    "slots" => @slots = line.whole("a number of slots", 1, arcs.max_slots)
+    "bits" => @bits = line.whole("a number of bits", 1, 8)
+    "turns" => @direction = line.parsed("clockwise or counterclockwise", Direction.from_name)
+    "lamp-width" => @lamp_width = line.thousandths("a width in mm", 1, max_micrometers)
+    "channel-current" => @channel = line.thousandths("a current in mA", 1, max_microamps)
+    "idle-current" => @idle = line.thousandths("a current in mA", 0, max_microamps)
+    "current-limit" => @limit = line.thousandths("a current in mA", 0, max_microamps)
+    "speed" => {
+      slowest = line.whole("the lowest speed in rpm", 1, max_rpm)
+      @speeds = Speeds {
+        slowest,
+        fastest: line.whole("the highest speed in rpm", slowest, max_rpm),
+      }
+    }
+    "arm" => {
+      angle = read_angle(edit line)
+      loop {
+        radius = line.thousandths("a radius in mm", 0, max_micrometers)
+        @add_lamp(line, radius, angle)
+        if line.is_at_end() { break }
+      }
+    }
+    "strip" => {
+      angle = read_angle(edit line)
+      first = line.thousandths("the first radius in mm", 0, max_micrometers)
+      pitch = line.thousandths("a pitch in mm", -max_micrometers, max_micrometers)
+      for index in 0..line.whole("a number of lamps", 1, max_lamps) {
+        @add_lamp(line, first + index * pitch, angle)
+      }
+    }
+    else => fail line.mistake("'{keyword}' isn't a setting of a rig")
+  }
+}
+
+fn read_angle(edit line: Line) -> Angle {
+  arcs.normalize(line.thousandths("an angle in degrees", -360_000, 360_000) * (arcs.degree / 1000))
+}
+
+// A strip may pass through the hub, and its lamps from there on are on the opposite arm.
+fn Draft.add_lamp(edit self, line: Line, position: Int, angle: Angle) {
+  if @lamps.size == max_lamps { fail line.mistake("a table holds at most {max_lamps} lamps") }
+  radius = Micrometers.of(position.abs())
+    else fail line.mistake("the strip reaches beyond {max_micrometers / 1000} mm")
+  side = if position < 0 { arcs.normalize(angle + arcs.half_turn) } else { angle }
+  @lamps.push(Lamp { radius, angle: side })
+}
+
+fn Draft.finish(self) -> Rig {
+  if @lamps.is_empty() {
+    fail mistake("there are no lamps: add an 'arm' or a 'strip'")
+  }
+
+  slots = @slots else fail missing("slots")
+  lamp_width = @lamp_width else fail missing("lamp-width")
+  speeds = @speeds else fail missing("speed")
+  supply = Supply {
+    channel: @channel else fail missing("channel-current"),
+    idle: @idle else 0,
+    limit: @limit else fail missing("current-limit"),
+  }
+
+  if @lamps.size * supply.idle > supply.limit {
+    dark = source.show_thousandths(@lamps.size * supply.idle)
+    fail mistake("the lamps draw {dark} mA even when dark, which is over the limit")
+  }
+
+  if speeds.shortest_turn() > speeds.longest_turn() {
+    fail mistake("the range of speeds is too narrow to measure in microseconds")
+  }
+
+  if slots * min_slot_microseconds > speeds.shortest_turn() {
+    fail mistake(
+      "at {speeds.fastest} rpm, a slot would be under {min_slot_microseconds} microseconds"
+    )
+  }
+
+  direction = @direction else :clockwise
+  Rig { lamps: @lamps, lamp_width, slots, bits: @bits else 8, direction, supply, speeds }
+}
+
+fn mistake(message: Str) -> Mistake { Mistake { line: none, message } }
+fn missing(keyword: Str) -> Mistake { mistake("the setting '{keyword}' is missing") }

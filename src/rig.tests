@@ -1,0 +1,61 @@
+import ./arcs { degree }
+
+const required = "slots 8\nlamp-width 2.5\nspeed 600 1800\nchannel-current 20\ncurrent-limit 99.5\n"
+
+test "every setting" {
+  text = required + "bits 4\nturns counterclockwise\nidle-current 0.7\narm -90 5 2.25\narm 0.5 0"
+  expect parse(text) == Rig {
+    lamps: [
+      Lamp { radius: 5000, angle: 270 * degree },
+      Lamp { radius: 2250, angle: 270 * degree },
+      Lamp { radius: 0, angle: degree / 2 },
+    ],
+    lamp_width: 2500,
+    slots: 8,
+    bits: 4,
+    direction: :counterclockwise,
+    supply: Supply { channel: 20_000, idle: 700, limit: 99_500 },
+    speeds: Speeds { slowest: 600, fastest: 1800 },
+  }
+}
+
+test "the defaults" {
+  rig = parse(required + "arm 0 1")
+  expect rig.bits == 8 and rig.direction == :clockwise and rig.supply.idle == 0
+}
+
+test "a strip that passes through the hub goes on along the opposite arm" {
+  expect parse(required + "strip 90 7 -4 4").lamps.map(lamp => (lamp.radius, lamp.angle / degree))
+    == [(7000, 90), (3000, 90), (1000, 270), (5000, 270)]
+}
+
+fn complaint(text: Str) -> Text {
+  _ = parse(text) catch e { return "{e.line else 0}: {e.message}" }
+  "accepted"
+}
+
+test "a mistake on one line" {
+  expect complaint("\nslot 8") == "2: 'slot' isn't a setting of a rig"
+  expect complaint("bits 1\nbits 2") == "2: 'bits' was already given"
+  expect complaint("arm 0") == "1: expected a radius in mm, but the line ended"
+  expect complaint("turns left") == "1: expected clockwise or counterclockwise, but found 'left'"
+  expect complaint("speed 9 8")
+    == "1: expected the highest speed in rpm, a whole number from 9 to 1000000, but found '8'"
+  expect complaint("strip 0 1 50000 3") == "1: the strip reaches beyond 100000 mm"
+  expect complaint("strip 0 1 1 65535\narm 0 1") == "2: a table holds at most 65535 lamps"
+}
+
+test "a rig that can't work" {
+  one_lamp = required + "arm 0 1"
+  expect complaint(required) == "0: there are no lamps: add an 'arm' or a 'strip'"
+  expect complaint(one_lamp.replace("current-limit", "#"))
+    == "0: the setting 'current-limit' is missing"
+  expect complaint(one_lamp + "\nidle-current 99.5") == "accepted"
+  expect complaint(one_lamp + " 2\nidle-current 50")
+    == "0: the lamps draw 100 mA even when dark, which is over the limit"
+  expect complaint(one_lamp.replace("600 1800", "7 7"))
+    == "0: the range of speeds is too narrow to measure in microseconds"
+  expect complaint(one_lamp.replace("slots 8", "slots 16667")) == "accepted"
+  expect complaint(one_lamp.replace("slots 8", "slots 16668"))
+    == "0: at 1800 rpm, a slot would be under 2 microseconds"
+}
