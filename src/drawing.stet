@@ -1,5 +1,6 @@
 // Reads a picture file.
 import ./color
+import ./font
 import ./picture { Picture }
 import ./rig
 import ./shapes { Point }
@@ -31,6 +32,17 @@ fn read_shapes(keyword: Str, edit line: Line) -> List<shapes.Shape> {
     "line" => {
       width = read_size(edit line, "a pen width")
       shapes.stroke(read_points(edit line, 2), width)
+    }
+    "text" => {
+      width = read_size(edit line, "a pen width")
+      center = read_point(edit line)
+      height = read_size(edit line, "a height")
+      text = line.word("some text")
+      paths = font.paths(text, center, height, width) catch e {
+        fail line.mistake("the font only has printable ASCII, and not '{e.character}'")
+      }
+
+      paths.flat_map(path => shapes.stroke(path, width))
     }
     else => fail line.mistake("'{keyword}' isn't a shape or 'color'")
   }

@@ -13,6 +13,7 @@ fn runs_of(text: Str, radius: F64) -> List<(Int, Int, Int)> {
 
 test runs_of {
   "", 10.0                                       => []
+  `text 10 15 0 60 "|"`, 20.0                    => [(30, 120, 32_768)]
   "circle 10 0 10", 10.0                         => [(30, 120, 32_768)]
   "color 800000\npolygon 0 0 -20 0 0 -2e1", 10.0 => [(180, 90, 7073)]
   "line 10 0 0 20 0", 10.0                       => [(60, 60, 32_768)]
@@ -40,6 +41,8 @@ test "mistakes" {
     == "1: expected x, from -100000 to 100000 mm, but the line ended"
   expect complaint("line 1 0 0 1 1 2")
     == "1: expected y, from -100000 to 100000 mm, but the line ended"
+  expect complaint("text 1 0 0 9 two words") == "1: didn't expect 'words'"
+  expect complaint("text 1 0 0 9 €5") == "1: the font only has printable ASCII, and not '€'"
   expect complaint("color #ff0000")
     == "1: expected six hex digits with no #, such as ff8800, but the line ended"
 }

@@ -1,0 +1,142 @@
+// A stroke font for the printable ASCII characters.
+import ./shapes { Point }
+
+pub data NoGlyph { character: Char }
+
+// Glyphs are drawn on a grid that's 0 to 4 across, with tails at 0, the baseline at 2, the tops of
+// small letters at 6 and the tops of capitals at 8.
+const baseline = 2.0
+const capital_height = 6.0
+
+// This many steps of the grid are left dark between glyphs, however wide the pen is.
+const spacing = 1.0
+
+// Returns the pen's paths for one line of text, with its capitals centered on a point.
+pub fn paths(text: Str, center: Point, height: F64, pen_width: F64) -> List<List<Point>> {
+  step = height / capital_height
+  bottom = center.y - height / 2.0 - baseline * step
+  gap = spacing * step + pen_width
+  var drawn = List<List<Point>>(), left = 0.0
+  for character in text.chars {
+    strokes = glyph(character) else fail NoGlyph { character }
+    var width = if character == ' ' { 2.0 } else { 0.0 }
+    for stroke in strokes.words() {
+      var path = List<Point>()
+      for at in 0..stroke.size by 2 {
+        (x, y) = (F64(stroke[at] - '0'), F64(stroke[at + 1] - '0'))
+        width = max(width, x)
+        path.push(Point { x: left + x * step, y: bottom + y * step })
+      }
+
+      drawn.push(path)
+    }
+
+    left += width * step + gap
+  }
+
+  for edit path in drawn {
+    for edit point in path { point.x += center.x - (left - gap) / 2.0 }
+  }
+
+  drawn
+}
+
+// Each word is a stroke, and each pair of digits in it is the x and y of a point.
+table glyph(character: Char) -> Str? {
+  ' '  => ""
+  '!'  => "0805 02"
+  '"'  => "0807 2827"
+  '#'  => "1713 3733 0646 0444"
+  '$'  => "4717061535443303 2822"
+  '%'  => "0248 0818170708 3343423233"
+  '&'  => "420607182837360403122244"
+  '\'' => "0807"
+  '('  => "18060412"
+  ')'  => "08161402"
+  '*'  => "2723 0644 0446"
+  '+'  => "2723 0545"
+  ','  => "131201"
+  '-'  => "0535"
+  '.'  => "02"
+  '/'  => "0248"
+  '0'  => "120307183847433212 1436"
+  '1'  => "071812 0222"
+  '2'  => "0718384746030242"
+  '3'  => "07183847463525 354443321203"
+  '4'  => "32380444"
+  '5'  => "480805354443321203"
+  '6'  => "38180703123243443505"
+  '7'  => "084812"
+  '8'  => "15060718384746351504031232434435"
+  '9'  => "12324347381807061545"
+  ':'  => "06 03"
+  ';'  => "16 131201"
+  '<'  => "380532"
+  '='  => "0646 0444"
+  '>'  => "083502"
+  '?'  => "071838474625 22"
+  '@'  => "321203071838474424252646"
+  'A'  => "0206284642 0444"
+  'B'  => "02083847463505 3544433202"
+  'C'  => "4738180703123243"
+  'D'  => "02082846442202"
+  'E'  => "48080242 0535"
+  'F'  => "480802 0535"
+  'G'  => "47381807031232434525"
+  'H'  => "0208 4248 0545"
+  'I'  => "0828 1812 0222"
+  'J'  => "4843321203"
+  'K'  => "0208 481542 0515"
+  'L'  => "080242"
+  'M'  => "0208254842"
+  'N'  => "02084248"
+  'O'  => "120307183847433212"
+  'P'  => "02083847463505"
+  'Q'  => "120307183847433212 2441"
+  'R'  => "02083847463505 2542"
+  'S'  => "473818070615354443321203"
+  'T'  => "0848 2822"
+  'U'  => "080312324348"
+  'V'  => "082248"
+  'W'  => "0812253248"
+  'X'  => "0248 0842"
+  'Y'  => "082548 2522"
+  'Z'  => "08480242"
+  '['  => "28080222"
+  '\\' => "0842"
+  ']'  => "08282202"
+  '^'  => "062846"
+  '_'  => "0141"
+  '`'  => "0817"
+  'a'  => "16364542 441403123243"
+  'b'  => "08023243453606"
+  'c'  => "461605031242"
+  'd'  => "48421203051646"
+  'e'  => "044445361605031232"
+  'f'  => "38281712 0636"
+  'g'  => "46413010 461605031242"
+  'h'  => "0802 06364542"
+  'i'  => "0602 08"
+  'j'  => "26211000 28"
+  'k'  => "0802 361432 0414"
+  'l'  => "080312"
+  'm'  => "0206364542 2622"
+  'n'  => "0206364542"
+  'o'  => "120305163645433212"
+  'p'  => "00063645433202"
+  'q'  => "40461605031242"
+  'r'  => "0206 042636"
+  's'  => "4616051434433202"
+  't'  => "18132232 0636"
+  'u'  => "0603124246"
+  'v'  => "062246"
+  'w'  => "0612243246"
+  'x'  => "0246 0642"
+  'y'  => "06031242 46413010"
+  'z'  => "06460242"
+  '{'  => "28171605141322"
+  '|'  => "0801"
+  '}'  => "08171625141302"
+  '~'  => "05163445"
+  else => none
+}
