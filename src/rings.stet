@@ -1,0 +1,55 @@
+// Works out how far to dim each lamp, so that the disk is evenly lit.
+//
+// A lamp spreads its light over the band that it sweeps, and near the hub that band is small. So a
+// lamp's share of full brightness is in proportion to its band's area. Where lamps are closer than
+// they are wide, each answers only for the part that's nearest to it, and lamps that follow the
+// same ring split its share.
+import ./rig { Rig }
+
+pub const full_share = 1 << 30
+
+pub type Share = Int where 0 <= it <= full_share
+
+// The lengths are in millimeters. `lamps` has positions in the rig's list.
+pub data Ring { radius: F64, inner: F64, outer: F64, lamps: List<Size>, share: Share }
+
+// The band's area, divided by pi.
+pub fn Ring.area(self) -> F64 { (@outer - @inner) * (@outer + @inner) }
+
+pub fn Ring.area_per_lamp(self) -> F64 { @area() / F64(@lamps.size) }
+
+// Returns the rings from the hub outward. Their bands don't overlap.
+pub fn of(hardware: Rig) -> List<Ring> {
+  var order = List.filled_by(hardware.lamps.size, index => Size(index))
+  order.sort_by_int(index => hardware.lamps[index].radius)
+
+  half_width = rig.millimeters(hardware.lamp_width) / 2.0
+  var rings = List<Ring>()
+  for lamps in order.chunks_by(index => hardware.lamps[index].radius) {
+    radius = rig.millimeters(hardware.lamps[lamps[0]].radius)
+    var inner = max(radius - half_width, 0.0)
+    if not rings.is_empty() {
+      edit previous = rings[rings.size - 1]
+      middle = (previous.radius + radius) / 2.0
+      previous.outer = min(previous.outer, middle)
+      inner = max(inner, middle)
+    }
+
+    rings.push(Ring { radius, inner, outer: radius + half_width, lamps: copy lamps, share: 0 })
+  }
+
+  largest = largest_area_per_lamp(rings)
+  for edit ring in rings {
+    share = ring.area_per_lamp() / largest * F64(full_share)
+    ring.share = share.round().to_int(0, full_share) else panic("no area is above the largest")
+  }
+
+  rings
+}
+
+// The lamps with this much to light run at full brightness.
+pub fn largest_area_per_lamp(rings: [Ring]) -> F64 {
+  var largest = 0.0
+  for ring in rings { largest = max(largest, ring.area_per_lamp()) }
+  largest
+}
