@@ -22,7 +22,7 @@ pub data Span { start: Extent, end: Extent } where start <= end
 
 pub fn normalize(angle: Int) -> Angle { angle.floor_mod(full_turn) }
 
-spec fn Arc.has(self, angle: Int) -> Bool { (angle - @start).floor_mod(full_turn) < @length }
+pub spec fn Arc.has(self, angle: Int) -> Bool { (angle - @start).floor_mod(full_turn) < @length }
 spec fn Span.has(self, angle: Int) -> Bool { @start <= angle < @end }
 
 // Returns the parts before and after the starting angle. The second is empty if it isn't crossed.

@@ -1,0 +1,86 @@
+import ./drawing
+
+fn render_text(rig_lines: Str, picture_text: Str) -> List<List<Cell>> {
+  hardware = rig.parse("lamp-width 2\nspeed 1 9\nchannel-current 1\ncurrent-limit 1\n{rig_lines}")
+  render(hardware, rings.of(hardware), drawing.parse(picture_text))
+}
+
+// One lamp's red light in each slot.
+fn percentages(slots: [List<Cell>], lamp: Int) -> List<Int> {
+  slots.map(cells => (100 * Int(cells[lamp].color.red) + full_light / 2) / full_light)
+}
+
+const top_right = "polygon 0 0 0 50 50 50 50 0"
+
+test "a lamp is lit while it's over the shape" {
+  slots = render_text("slots 4\narm 0 20\narm 90 10\narm 45 40", top_right)
+  expect percentages(slots, 0) == [50, 0, 0, 0]
+  expect percentages(slots, 1) == [0, 0, 0, 25]
+  expect percentages(slots, 2) == [50, 0, 0, 50]
+}
+
+test "turning the other way doesn't mirror the picture" {
+  slots = render_text("slots 4\nturns counterclockwise\narm 0 20\narm 90 10", top_right)
+  expect percentages(slots, 0) == [0, 0, 0, 100]
+  expect percentages(slots, 1) == [50, 0, 0, 0]
+}
+
+test "with an odd number of slots, an opposite arm is half a slot out of step" {
+  slots = render_text("slots 3\narm 0 20\narm 180 20", top_right)
+  expect percentages(slots, 0) == [75, 0, 0]
+  expect percentages(slots, 1) == [0, 50, 25]
+}
+
+test "shapes that meet or overlap at the starting angle light it just once" {
+  halves = "polygon 0 -50 0 50 50 50 50 -50\npolygon 0 -50 0 50 -50 50 -50 -50"
+  picture_text = each(halves, "{halves}\ncircle 0 20 5", "circle 0 1 30")
+  slots = render_text("slots {each(1, 7, 64)}\narm {each(0, 1, 359)} 20", picture_text)
+  expect slots.all(cells => cells[0].color == color.white)
+}
+
+type Coordinate = Int where -30 <= it <= 30
+type Degrees = Int where -180 <= it <= 180
+type FewSlots = Int where 1 <= it <= 24
+
+test "opposite arms have the same cells, half a turn apart" (
+  half: FewSlots,
+  angle: Degrees,
+  direction: Direction,
+  x: Coordinate,
+  y: Coordinate,
+) {
+  slots = render_text(
+    "slots {2 * half}\nturns {direction.name}\narm {angle} 0 5 20\narm {angle + 180} 20 5 0",
+    "color 4080ff\ncircle {x} {y} 17\ncolor ff0000\ntext 3 {y} {x} 30 R",
+  )
+
+  for at, cells in slots { expect cells == slots[(at + half) % slots.size].reversed() }
+}
+
+test "each slot has the average of what its lamp passes" (
+  count: FewSlots,
+  angle: Degrees,
+  direction: Direction,
+  x: Coordinate,
+  y: Coordinate,
+) {
+  slots =
+    render_text("slots {count}\nturns {direction.name}\narm {angle} 20", "circle {x} {y} 17.5")
+  for slot, percentage in percentages(slots, 0) {
+    var inside = 0
+    for sample in 0..100 {
+      travel = (F64(slot) + (F64(sample) + 0.5) / 100.0) / F64(count) * 360.0
+      radians = (F64(angle) + if direction is :clockwise { travel } else { -travel }).to_radians()
+      inside += Int((20.0 * radians.sin() - F64(x)).hypot(20.0 * radians.cos() - F64(y)) < 17.5)
+    }
+
+    // Sampling can be out by half a sample at each of the arc's two ends.
+    expect (percentage - inside).abs() <= 1
+  }
+}
+
+test "a turn uses evenly spaced thresholds, once each" (slots: FewSlots, ring_index: u16) {
+  dither = Dither.new(slots, ring_index)
+  ranks = List.filled_by(slots, place => Int(dither.threshold(place)) * slots / full_light)
+  expect ranks.sorted() == List.filled_by(slots, rank => rank)
+}
