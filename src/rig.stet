@@ -41,6 +41,8 @@ pub data Rig {
   speeds: Speeds,
 } where 1 <= lamps.size <= max_lamps, lamp_width > 0, lamps.size * supply.idle <= supply.limit
 
+pub fn Rig.top_level(self) -> Int { (1 << @bits) - 1 }
+
 // The lengths in microseconds of the shortest and longest turns that are allowed.
 pub fn Speeds.shortest_turn(self) -> Int { microseconds_per_minute.ceil_div(@fastest) }
 pub fn Speeds.longest_turn(self) -> Int { microseconds_per_minute / @slowest }
