@@ -1,4 +1,3 @@
-import ./color { Color }
 import ./drawing
 import ./rings
 
