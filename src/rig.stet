@@ -13,7 +13,7 @@ const max_rpm = 1_000_000
 pub const microseconds_per_minute = 60_000_000
 
 // The controller's clock counts microseconds, and needs room to play slots early when it's behind.
-const min_slot_microseconds = 2
+pub const min_slot_microseconds = 2
 
 pub type Micrometers = Int where 0 <= it <= max_micrometers
 pub type Microamps = Int where 0 <= it <= max_microamps
@@ -39,7 +39,11 @@ pub data Rig {
   direction: Direction,
   supply: Supply,
   speeds: Speeds,
-} where 1 <= lamps.size <= max_lamps, lamp_width > 0, lamps.size * supply.idle <= supply.limit
+}
+  where 1 <= lamps.size <= max_lamps,
+    lamp_width > 0,
+    lamps.size * supply.idle <= supply.limit,
+    slots * min_slot_microseconds <= speeds.shortest_turn()
 
 pub fn Rig.top_level(self) -> Int { (1 << @bits) - 1 }
 
