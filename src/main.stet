@@ -3,6 +3,7 @@ import cli
 import io
 import system
 import ./drawing
+import ./motor { Turn }
 import ./power { Dimmed }
 import ./raster
 import ./rig { Rig }
@@ -14,11 +15,15 @@ import ./source { Mistake }
 data Options {
   rig_file: cli.File,      // the lamps, their supply and the allowed speeds
   picture_file: cli.File,  // the circles, polygons and lettering
+  timings_file: cli.File,  // how many microseconds each turn takes
   table_file: cli.File,    // write the slot table to FILE
 }
 
 Options is cli.Cli {
-  rig_file as "RIG", picture_file as "PICTURE", table_file as "--table FILE"
+  rig_file as "RIG",
+  picture_file as "PICTURE",
+  timings_file as "TIMINGS",
+  table_file as "--table FILE"
 }
 
 data Failure { exit_code: u8, message: Text }
@@ -60,12 +65,15 @@ fn save(file: cli.File, bytes: [u8]) {
 fn run(options: Options) {
   hardware = load(options.rig_file, rig.parse)
   image = load(options.picture_file, drawing.parse)
-  refuse_to_overwrite(options.table_file, [options.rig_file, options.picture_file])
+  turns = motor.simulate(hardware, load(options.timings_file, motor.parse))
+  inputs = [options.rig_file, options.picture_file, options.timings_file]
+  refuse_to_overwrite(options.table_file, inputs)
 
   dimmed = power.dim(hardware, raster.render(hardware, rings.of(hardware), image))
   packed = slot_table.encode(hardware, dimmed.slots)
   save(options.table_file, packed)
   print_table_summary(hardware, dimmed, packed.size)
+  print_motor_summary(turns)
 }
 
 fn print_table_summary(hardware: Rig, dimmed: Dimmed, table_size: Int) {
@@ -77,6 +85,16 @@ fn print_table_summary(hardware: Rig, dimmed: Dimmed, table_size: Int) {
   limit = source.show_thousandths(hardware.supply.limit)
   percent = 100 * Int(dimmed.gain) / Int(power.full_gain(hardware))
   Console.print("current: at most {peak} of {limit} mA, at {percent}% brightness")
+}
+
+fn print_motor_summary(turns: [Turn]) {
+  tilts = turns.filter_map(turn => turn.tilt())
+  lit = "lit in {tilts.size} of {turns.size.with_noun("turn", "turns")}"
+  if tilts.max_by(tilt => tilt) is some(worst) {
+    Console.print("motor:   {lit}, and within {worst.to_fixed(1)} degrees of upright")
+  } else {
+    Console.print("motor:   {lit}, since no turn follows one at an allowed speed")
+  }
 }
 
 fn main() -> u8 {

@@ -23,10 +23,10 @@ const picture_text = """
   text 1.5 0 80 10 "a \\"b\\""
   """
 
-const arguments = "rig picture --table out"
+const arguments = "rig picture timings --table out"
 
 fn with_tool(scene: fn()) {
-  files = [("rig", rig_text), ("picture", picture_text)]
+  files = [("rig", rig_text), ("picture", picture_text), ("timings", "50000 50000\n50500")]
   scenarios.run(main, autostart: false, files: files.map(x => (x.0, x.1.bytes)), scene)
 }
 
@@ -39,6 +39,7 @@ test "a whole run" with scenarios {
     summary = """
       table:   4 slots of 2 lamps, in 44 bytes
       current: at most 21 of 100 mA, at 100% brightness
+      motor:   lit in 2 of 3 turns, and within 3.6 degrees of upright
 
       """
     expect run_command(arguments) == CommandResult { stdout: summary }
@@ -47,6 +48,14 @@ test "a whole run" with scenarios {
     packed = read_file_bytes("out") else panic("there's no table")
     expect packed[20..].chunks(6).map(slot => copy slot)
       == [[255, 0, 0, 0, 0, 0], [0, 0, 0, 0, 0, 0], [0, 0, 0, 127, 0, 0], [0, 0, 0, 0, 0, 0]]
+  })
+}
+
+test "a motor that's never at an allowed speed" with scenarios {
+  with_tool(() => {
+    write_file("timings", "33333 100001 50000")
+    expect run_command(arguments).stdout.lines()[2]
+      == "motor:   lit in 0 of 3 turns, since no turn follows one at an allowed speed"
   })
 }
 

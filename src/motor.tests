@@ -1,0 +1,38 @@
+import math { tau }
+
+test "reading timings" {
+  expect parse("# warming up\n3 2\n\n1") == [3, 2, 1]
+  expect parse("# nothing") fails Mistake { line: none, message: "there are no turns" }
+  expect parse("5\n{each("0", "-5", "1.5", "99999999999999999999")}") fails Mistake {
+    line: some(2),
+    ..,
+  }
+}
+
+// The rig allows turns of 20,000 to 100,000 microseconds.
+fn turns_of(times: [TurnTime]) -> List<Turn> {
+  text = "slots 360\nspeed 600 3000\nlamp-width 1\nchannel-current 1\ncurrent-limit 1\narm 0 1"
+  simulate(rig.parse(text), times)
+}
+
+fn tilts(times: [TurnTime]) -> List<Text> {
+  turns_of(times).map(turn => turn.tilt().map(degrees => degrees.to_fixed(0)) else "dark")
+}
+
+test "a jolt tilts the picture for two turns" {
+  expect tilts([40_000, 40_000, 44_000, 44_000, 44_000]) == ["dark", "0", "36", "36", "0"]
+}
+
+test "a stall" {
+  times: List<TurnTime> = [40_000, Int.max_value(), 40_000, 40_000]
+  expect tilts(times) == ["dark", "180", "dark", "0"]
+  expect turns_of(times).map(turn => turn.slot_at(0.999)) == [none, none, none, 359]
+}
+
+test "a motor that wanders by 10% over 100 turns tilts the picture by under half a degree" {
+  times = List.filled_by(300, turn => {
+    TurnTime((40_000.0 + 4000.0 * (tau * F64(turn) / 100.0).cos()).to_int() else panic("finite"))
+  })
+
+  for turn in turns_of(times)[1..] { expect turn.tilt() is some(degrees) and degrees < 0.5 }
+}
