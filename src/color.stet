@@ -25,6 +25,18 @@ fn from_srgb(code: u8) -> Light {
   Light((part * F64(full_light)).round().to_int() else panic("it's from 0 to 1"))
 }
 
+// `part` is a fraction of full light. Anything brighter is shown as white.
+pub fn to_srgb(part: F64) -> u8 {
+  value = if part <= 0.0031308 { part * 12.92 } else { 1.055 * part.pow(1.0 / 2.4) - 0.055 }
+  u8((value * 255.0).round().to_int_clamped(0, 255))
+}
+
+test "every sRGB code comes back from its light" {
+  for code in u8(0)..=255 {
+    expect to_srgb(F64(from_srgb(code)) / F64(full_light)) == code
+  }
+}
+
 test from_hex {
   "ffffff" => white
   "FF8000" => Color { red: 32_768, green: 7073, blue: 0 }

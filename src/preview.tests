@@ -1,0 +1,62 @@
+import ./drawing
+import ./raster
+
+// Two arms, whose lamps are interleaved. It allows turns of 20,000 to 100,000 microseconds.
+fn preview(picture_text: Str, timings: Str, frames: Int, size: FrameSize) -> Image {
+  hardware = rig.parse("""
+    slots 1800
+    speed 600 3000
+    lamp-width 2
+    channel-current 1
+    current-limit 999
+    strip 0 1 4 5
+    strip 180 3 4 5
+    """)
+  lamp_rings = rings.of(hardware)
+  dimmed = power.dim(hardware, raster.render(hardware, lamp_rings, drawing.parse(picture_text)))
+  turns = motor.simulate(hardware, motor.parse(timings))
+  draw(hardware, lamp_rings, dimmed.slots, turns, frames, size)
+}
+
+// Shows a pixel that's mostly lit as #, the backdrop as a space, and anything else as a dot.
+fn sketch(image: Image) -> List<Text> {
+  gray = to_pixel(backdrop)
+  image.rows.map(row => {
+    row.chunks(3)
+      .map(pixel => if pixel[0] > 188 { "#" } else if pixel == gray { " " } else { "." })
+      .join("")
+  })
+}
+
+test "frames show the turns in order, with the picture upright" {
+  image = preview("polygon 0 0 0 50 50 50 50 0", "40000 40000 10000 40000", 3, 8)
+  expect image.width == 16 and image.rows.size == 16
+  expect sketch(image)[..8] == [
+    " ......  ...##. ",
+    "............###.",
+    "............####",
+    "............####",
+    "................",
+    "................",
+    "................",
+    " ......  ...... ",
+  ]
+  expect sketch(image)[8..].all(row => row.ends_with("        "))
+}
+
+test "a flat color comes back as it was given, from the hub to the rim" {
+  image = preview("color ff8040\ncircle 0 0 50", "40000 40000", 2, 41)
+  for y in 0..41 {
+    for x in 0..41 {
+      if F64(x - 20).hypot(F64(y - 20)) > 19.0 { continue }
+      expect image.rows[y][3 * x..3 * x + 3] == [0, 0, 0]
+
+      // Each pixel spans enough slots for the dither to average out, to within rounding.
+      for channel, expected in [0xff, 0x80, 0x40] {
+        expect (Int(image.rows[y][3 * (41 + x) + channel]) - expected).abs() <= 1
+      }
+    }
+  }
+}
+
+expect preview("circle 0 0 50", "40000", 1, 1).rows.size == 1
