@@ -4,26 +4,34 @@ import io
 import system
 import ./drawing
 import ./motor { Turn }
+import ./png
 import ./power { Dimmed }
+import ./preview
 import ./raster
 import ./rig { Rig }
 import ./rings
 import ./slot_table
 import ./source { Mistake }
 
+type FrameCount = Int where it >= 1
+
 // Turns a picture into time slots for the lamps on a spinning arm.
 data Options {
-  rig_file: cli.File,      // the lamps, their supply and the allowed speeds
-  picture_file: cli.File,  // the circles, polygons and lettering
-  timings_file: cli.File,  // how many microseconds each turn takes
-  table_file: cli.File,    // write the slot table to FILE
+  rig_file: cli.File,             // the lamps, their supply and the allowed speeds
+  picture_file: cli.File,         // the circles, polygons and lettering
+  timings_file: cli.File,         // how many microseconds each turn takes
+  table_file: cli.File,           // write the slot table to FILE
+  preview_file: cli.File,         // write a PNG of what a viewer would see to FILE
+  size: preview.FrameSize = 640,  // make each frame of the preview N pixels wide
+  frames: FrameCount = 1,         // share the turns among N frames
 }
 
 Options is cli.Cli {
   rig_file as "RIG",
   picture_file as "PICTURE",
   timings_file as "TIMINGS",
-  table_file as "--table FILE"
+  table_file as "--table FILE",
+  preview_file as "--preview FILE"
 }
 
 data Failure { exit_code: u8, message: Text }
@@ -66,12 +74,26 @@ fn run(options: Options) {
   hardware = load(options.rig_file, rig.parse)
   image = load(options.picture_file, drawing.parse)
   turns = motor.simulate(hardware, load(options.timings_file, motor.parse))
+  if options.frames > turns.size {
+    message = "--frames can't be more than the number of turns, which is {turns.size}"
+    fail Failure { exit_code: cannot_start, message }
+  }
+
   inputs = [options.rig_file, options.picture_file, options.timings_file]
   refuse_to_overwrite(options.table_file, inputs)
+  refuse_to_overwrite(options.preview_file, inputs)
+  refuse_to_overwrite(options.preview_file, [options.table_file])
 
-  dimmed = power.dim(hardware, raster.render(hardware, rings.of(hardware), image))
+  lamp_rings = rings.of(hardware)
+  dimmed = power.dim(hardware, raster.render(hardware, lamp_rings, image))
   packed = slot_table.encode(hardware, dimmed.slots)
+  view = preview.draw(hardware, lamp_rings, dimmed.slots, turns, options.frames, options.size)
   save(options.table_file, packed)
+
+  // Two names can only be seen to be one file once it exists.
+  refuse_to_overwrite(options.preview_file, [options.table_file])
+  save(options.preview_file, png.encode(view.width, view.rows))
+
   print_table_summary(hardware, dimmed, packed.size)
   print_motor_summary(turns)
 }

@@ -23,7 +23,7 @@ const picture_text = """
   text 1.5 0 80 10 "a \\"b\\""
   """
 
-const arguments = "rig picture timings --table out"
+const arguments = "rig picture timings --table out --preview view --size 8"
 
 fn with_tool(scene: fn()) {
   files = [("rig", rig_text), ("picture", picture_text), ("timings", "50000 50000\n50500")]
@@ -48,6 +48,7 @@ test "a whole run" with scenarios {
     packed = read_file_bytes("out") else panic("there's no table")
     expect packed[20..].chunks(6).map(slot => copy slot)
       == [[255, 0, 0, 0, 0, 0], [0, 0, 0, 0, 0, 0], [0, 0, 0, 127, 0, 0], [0, 0, 0, 0, 0, 0]]
+    expect read_file_bytes("view") is some(file) and file.be32(16) == 8 and file.be32(20) == 8
   })
 }
 
@@ -84,5 +85,26 @@ test "an input is never overwritten" with scenarios {
     expect run_command(arguments.replace("out", "./rig"))
       == refusal(2, "writing ./rig would overwrite rig")
     expect read_file("rig") == rig_text
+  })
+}
+
+test "the preview never overwrites an input or the table" with scenarios {
+  with_tool(() => {
+    expect run_command(arguments.replace(" view", " timings"))
+      == refusal(2, "writing timings would overwrite timings")
+    expect read_file_bytes("out") is none
+    expect run_command(arguments.replace(" view", " ./out"))
+      == refusal(2, "writing ./out would overwrite out")
+    expect read_file_bytes("out") is some(file) and file.starts_with("SPN1")
+  })
+}
+
+test "each frame needs a turn" with scenarios {
+  with_tool(() => {
+    expect run_command("{arguments} --frames 3").exit_code == 0
+    expect read_file_bytes("view") is some(file) and file.be32(16) == 16
+    expect run_command("{arguments} --frames 4")
+      == refusal(2, "--frames can't be more than the number of turns, which is 3")
+    expect run_command("{arguments} --frames 0").exit_code == 2
   })
 }
