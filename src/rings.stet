@@ -38,6 +38,13 @@ pub fn of(hardware: Rig) -> List<Ring> {
     rings.push(Ring { radius, inner, outer: radius + half_width, lamps: copy lamps, share: 0 })
   }
 
+  var first = 0
+  for next in 1..=rings.size {
+    if next < rings.size and rings[next].inner <= rings[next - 1].outer { continue }
+    trim_ends(edit rings[first..next])
+    first = next
+  }
+
   largest = largest_area_per_lamp(rings)
   for edit ring in rings {
     share = ring.area_per_lamp() / largest * F64(full_share)
@@ -45,6 +52,17 @@ pub fn of(hardware: Rig) -> List<Ring> {
   }
 
   rings
+}
+
+// In a group of overlapping lamps, the two at the ends have no neighbor to share their far sides
+// with. If they had to light all of that, they would be bright rims, and the rest would be dimmed
+// to match. So their far sides are cut back until their bands are no wider than the group's
+// average.
+fn trim_ends(edit group: [Ring]) {
+  last = group.size - 1
+  average = (group[last].outer - group[0].inner) / F64(group.size)
+  group[0].inner = (group[0].outer - average).clamp(group[0].inner, group[0].radius)
+  group[last].outer = (group[last].inner + average).clamp(group[last].radius, group[last].outer)
 }
 
 // The lamps with this much to light run at full brightness.

@@ -18,8 +18,12 @@ test "lamps on the same ring split its share" {
 }
 
 test "lamps that overlap split the band between them" {
-  expect rings_for("arm 0 10 12\narm 180 11").map(ring => (ring.inner, ring.outer))
-    == [(9.0, 10.5), (10.5, 11.5), (11.5, 13.0)]
+  expect rings_for("arm 0 10 12 20\narm 180 11 13 20.5").map(ring => (ring.inner, ring.outer))
+    == [(9.25, 10.5), (10.5, 11.5), (11.5, 12.5), (12.5, 13.75), (19.0, 20.25), (20.25, 21.5)]
+}
+
+test "the outermost of many overlapping lamps doesn't outshine the rest" {
+  expect percentages("strip 0 0.1 0.1 1000")[998..] == [99, 100]
 }
 
 test "a lamp on the hub is dim, but not dark" { expect percentages("arm 0 0 5") == [5, 100] }
