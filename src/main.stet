@@ -111,7 +111,7 @@ fn print_table_summary(hardware: Rig, dimmed: Dimmed, table_size: Int) {
 
 fn print_motor_summary(turns: [Turn]) {
   tilts = turns.filter_map(turn => turn.tilt())
-  lit = "lit in {tilts.size} of {turns.size.with_noun("turn", "turns")}"
+  lit = "lit in {tilts.size.with_commas()} of {turns.size.with_noun("turn", "turns")}"
   if tilts.max_by(tilt => tilt) is some(worst) {
     Console.print("motor:   {lit}, and within {worst.to_fixed(1)} degrees of upright")
   } else {

@@ -1,0 +1,34 @@
+#!/usr/bin/env python3
+# Runs the most slots and the most lamps that a table can hold, and a long picture and timings file.
+import random
+from outputs import read_preview, read_table, run
+
+random.seed(1)
+
+
+def check(lamps, slots, shapes, turns):
+    rig = f"""
+        strip 0 0 {round(500 / lamps, 3)} {lamps}
+        lamp-width 20
+        slots {slots}
+        speed 100 450
+        channel-current 20
+        current-limit {5 * lamps}
+    """
+    picture = "circle 0 0 600\n"
+    for index in range(shapes):
+        x, y = random.uniform(-500, 500), random.uniform(-500, 500)
+        kinds = [f"circle {x} {y} 9", f"polygon {x} {y} {x + 9} {y} {x} {y + 9}", f"text 1 {x} {y} 9 Hi"]
+        picture += f"color {random.randrange(1 << 24):06x}\n{kinds[index % 3]}\n"
+    timings = " ".join(str(random.randrange(199_000, 201_000)) for _ in range(turns))
+
+    assert f"lit in {turns - 1:,} of {turns:,} turns" in run(rig, picture, timings, "--size", "64")
+    top, rows = read_table()
+    assert len(rows) == slots and len(rows[0]) == 3 * lamps
+    assert 4.9 * lamps * top < 20 * max(map(sum, rows)) <= 5 * lamps * top
+    assert read_preview()(40, 40) != "000000"
+
+
+check(lamps=64, slots=65_535, shapes=30, turns=10)
+check(lamps=65_535, slots=16, shapes=30, turns=10)
+check(lamps=512, slots=2048, shapes=50_000, turns=20_000)
