@@ -24,8 +24,16 @@ pub spec fn is_within_limit(hardware: Rig, slot: [Levels]) -> Bool {
   hardware.lamps.size * supply.idle * top + lit * supply.channel <= supply.limit * top
 }
 
+// A level with too many bits would spill into its neighbor's when they're packed.
+pub spec fn fits_bits(hardware: Rig, slot: [Levels]) -> Bool {
+  every lamp in slot {
+    max(lamp.red, max(lamp.green, lamp.blue)) < 1 << hardware.bits
+  }
+}
+
 pub fn dim(hardware: Rig, slots: [List<Cell>]) -> Dimmed {
   claim every slot in result.slots { is_within_limit(hardware, slot) }
+  claim every slot in result.slots { fits_bits(hardware, slot) }
 
   // Every slot is the picture's, at one gain, and any more gain would put some slot over the limit.
   claim result.slots.size == slots.size

@@ -18,6 +18,7 @@ pub fn encode(hardware: Rig, slots: [List<Levels>]) -> List<u8> {
   proved require slots.size == hardware.slots
   proved require every slot in slots { slot.size == hardware.lamps.size }
   proved require every slot in slots { power.is_within_limit(hardware, slot) }
+  proved require every slot in slots { power.fits_bits(hardware, slot) }
 
   var header = copy "SPN1".bytes
   header.put_le16(u16(hardware.slots))
