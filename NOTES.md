@@ -14,3 +14,17 @@ SPEC.md is a brief, so these were decided here.
 5. The picture stays upright as the speed varies, and comes back upright after a jolt.
 6. One color looks equally bright from the center to the rim.
 7. A mistake in my files is reported with its line, and never costs me a file.
+
+## Other rules
+- A lamp sees only the circle that its center follows, so a shape that lies between two lamps' rings isn't shown.
+- A slot that a shape only partly covers gets that part of its light.
+- A lamp's brightness goes by the area that it alone has to light. Lamps at one radius share it, and so do lamps that overlap. The dark between lamps that don't touch isn't made up for.
+- Light that falls between two levels is dithered around the ring, so a dim color with few bits is lit in only some slots.
+- With an odd number of slots, opposite arms are half a slot out of step, so their edges are shaded differently.
+- A polygon that crosses itself fills all that it winds around.
+- Both ends of the speed range are allowed.
+- After a spell in the dark, the table starts again from slot 0. If the motor is still speeding up, the picture leans for the few turns that it takes to learn the trend.
+- A rig is refused if its dark lamps alone are over the limit, if a slot would last under 2 microseconds at its top speed, or if no whole number of microseconds is an allowed turn.
+- A rig's numbers have at most three decimals, and none is rounded. Lengths go up to 100 m, currents to 1,000 A and speeds to 1,000,000 rpm.
+- In the preview, every turn counts equally, and dark turns dim their frame. That includes the first, which is always dark. White is the most that the rig could show evenly with no current limit.
+- Nothing is written if an input has a mistake, or if an output is one of the inputs. Each output is replaced whole. The table is written first, and stays if the preview then can't be written.
