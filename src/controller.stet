@@ -155,7 +155,6 @@ pub proof fn comes_upright(controller: Controller, turn: TurnTime, elapsed: Elap
   prove second.position(turn) == second.steps_per_turn()
   third = second.after_turn(turn)
   prove third.plan is some(plan) and plan.expected == turn and plan.lead == 0
-  prove third.position(elapsed) == third.steps_per_turn() * elapsed / turn
   whole_slots(controller.slots, elapsed, turn)
 }
 
