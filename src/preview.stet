@@ -10,7 +10,8 @@ import ./rings { Ring }
 
 pub type FrameSize = Int where 1 <= it <= 65_535
 
-// The rim is about three frames long, so this gives it more than one bin for each pixel.
+// The rim is about three times as long as a frame is wide, so each of its pixels gets a bin or
+// more.
 const bins_per_pixel = 4
 
 // What's beyond the arm's reach is dark gray, so that a disk with its lamps out can still be seen.
