@@ -87,7 +87,8 @@ fn sweep_cells(runs: [Run], sweep: Sweep, share: Share, dither: Dither) -> List<
 }
 
 fn dimmed(filled: Int, share: Share) -> Light {
-  Light((filled / arcs.slot_width * share + rings.full_share / 2) / rings.full_share)
+  light = F64(filled / arcs.slot_width) * share
+  Light((light + 0.5).to_int() else panic("a share is from 0 to 1"))
 }
 
 // Near the hub, or with few bits, a lamp needs less than one level, so it's lit in some of the

@@ -6,9 +6,7 @@
 // same ring split its share.
 import ./rig { Rig }
 
-pub const full_share = 1 << 30
-
-pub type Share = Int where 0 <= it <= full_share
+pub type Share = F64 where 0.0 <= it <= 1.0
 
 // The lengths are in millimeters. `lamps` has positions in the rig's list.
 pub data Ring { radius: F64, inner: F64, outer: F64, lamps: List<Size>, share: Share }
@@ -35,7 +33,7 @@ pub fn of(hardware: Rig) -> List<Ring> {
       inner = max(inner, middle)
     }
 
-    rings.push(Ring { radius, inner, outer: radius + half_width, lamps: copy lamps, share: 0 })
+    rings.push(Ring { radius, inner, outer: radius + half_width, lamps: copy lamps, share: 0.0 })
   }
 
   var first = 0
@@ -46,10 +44,7 @@ pub fn of(hardware: Rig) -> List<Ring> {
   }
 
   largest = largest_area_per_lamp(rings)
-  for edit ring in rings {
-    share = ring.area_per_lamp() / largest * F64(full_share)
-    ring.share = share.round().to_int(0, full_share) else panic("no area is above the largest")
-  }
+  for edit ring in rings { ring.share = ring.area_per_lamp() / largest }
 
   rings
 }

@@ -5,7 +5,7 @@ fn rings_for(lamps: Str) -> List<Ring> {
 }
 
 fn percentages(lamps: Str) -> List<Int> {
-  rings_for(lamps).map(ring => (100 * ring.share + full_share / 2) / full_share)
+  rings_for(lamps).map(ring => (100.0 * ring.share).round().to_int() else panic("NaN"))
 }
 
 test "a lamp's share is in proportion to its radius, however far apart the lamps are" {
@@ -29,12 +29,18 @@ test "the outermost of many overlapping lamps doesn't outshine the rest" {
 test "a lamp on the hub is dim, but not dark" { expect percentages("arm 0 0 5") == [5, 100] }
 
 test "every band gets the same light for its area" (first: u8, others: List<u8>) {
+  expect_even(first, others)
+}
+
+test "a tiny share is still exact" { expect_even(183, List.filled(3591, u8(0))) }
+
+fn expect_even(first: u8, others: [u8]) {
   radii = others.map(radius => source.show_thousandths(Int(radius) * 100)).join(" ")
   rings = rings_for("arm 0 {first} {radii}")
-  expect rings.any(ring => ring.share == full_share)
+  expect rings.any(ring => ring.share == 1.0)
 
   densities = rings.map(ring => {
-    F64(ring.share * ring.lamps.size) / (ring.outer * ring.outer - ring.inner * ring.inner)
+    ring.share * F64(ring.lamps.size) / (ring.outer * ring.outer - ring.inner * ring.inner)
   })
 
   expect densities.all(density => (density / densities[0]).is_near(1.0, 1e-3))
