@@ -23,7 +23,7 @@ pub data Span { start: Extent, end: Extent } where start <= end
 pub fn normalize(angle: Int) -> Angle { angle.floor_mod(full_turn) }
 
 pub spec fn Arc.has(self, angle: Int) -> Bool { (angle - @start).floor_mod(full_turn) < @length }
-spec fn Span.has(self, angle: Int) -> Bool { @start <= angle < @end }
+pub spec fn Span.has(self, angle: Int) -> Bool { @start <= angle < @end }
 
 // Returns the parts before and after the starting angle. The second is empty if it isn't crossed.
 pub fn Arc.split(self) -> (Span, Span) {

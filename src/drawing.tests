@@ -57,3 +57,23 @@ test "the largest and smallest numbers don't overflow" {
     """)
   expect picture.runs(each(0.0, 0.001, 100_000.0)).sum(run => run.arc.length) <= arcs.full_turn
 }
+
+type Coordinate = Int where -12 <= it <= 12
+type Ink = ff0000 | ffffff | c00000  // With so few, neighbors often have the same color.
+type Circles = List<(Coordinate, Coordinate, Ink)> where it.size <= 12
+
+test "each point of a ring has the color of the last shape that covers it" (circles: Circles) {
+  text = circles.map(((x, y, ink)) => "color {ink.name}\ncircle {x} {y} 9.5").join("\n")
+  runs = parse(text).runs(10.0)
+  for step in 0..120 {
+    angle = step * 3 * degree + 1000
+    radians = (F64(angle) / F64(degree)).to_radians()
+    top = circles.last_where(((x, y, _)) => {
+      (10.0 * radians.sin() - F64(x)).hypot(10.0 * radians.cos() - F64(y)) < 9.5
+    })
+
+    here = runs.filter(run => run.arc.start <= angle < run.arc.start + run.arc.length)
+    expect here.map(run => some(run.color))
+      == if top is some((_, _, ink)) { [color.from_hex(ink.name)] } else { [] }
+  }
+}

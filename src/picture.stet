@@ -1,5 +1,5 @@
 // A picture is a stack of colored shapes, each of which hides those below it.
-import ./arcs { Arc, Span }
+import ./arcs { Arc, Span, full_turn }
 import ./color { Color }
 import ./shapes { Shape }
 
@@ -12,7 +12,7 @@ type Layer { shape: Shape, color: Color }
 // A stretch of a ring that has one color.
 pub data Run { arc: Arc, color: Color }
 
-type Piece { span: Span, layer: Size }
+type Piece { span: Span, layer: Size, color: Color }
 
 pub fn Picture.new() -> Picture { Picture {} }
 
@@ -20,32 +20,99 @@ pub fn Picture.add(edit self, take shape: Shape, color: Color) {
   @layers.push(Layer { shape, color })
 }
 
-// Returns what can be seen on a ring, in order of angle. No two runs overlap. Deciding what's
-// hidden before anything is put in slots keeps a shape from showing at the edges of one that covers
-// it.
+pub spec fn Run.end(self) -> Int { @arc.start + @arc.length }
+
+// The runs are in order, no two overlap, and none goes on past the starting angle.
+pub spec fn are_apart(runs: [Run]) -> Bool {
+  every at, run in runs {
+    run.end() <= if at + 1 < runs.size { runs[at + 1].arc.start } else { full_turn }
+  }
+}
+
+// Returns what can be seen on a ring. Deciding what's hidden before anything is put in slots keeps
+// a shape from showing at the edges of one that covers it.
 pub fn Picture.runs(self, radius: F64) -> List<Run> {
+  claim are_apart(result)
+
   var pieces = List<Piece>()
   for index, layer in @layers {
-    layer.shape.cut(max(radius, smallest_radius), span => pieces.push(Piece { span, layer: index }))
+    layer.shape.cut(max(radius, smallest_radius), span => {
+      pieces.push(Piece { span, layer: index, color: layer.color })
+    })
   }
 
   pieces.sort_by_int(piece => piece.span.start)
+  uncovered(pieces)
+}
+
+spec fn color_at(runs: [Run], angle: Int) -> Color? {
+  last = runs.last() else return none
+  if last.arc.start <= angle < last.end() { return last.color }
+  color_at(runs[..runs.size - 1], angle)
+}
+
+// Whether this is the color of the top piece at an angle, or none if there's no piece there.
+spec fn is_seen(pieces: [Piece], angle: Int, seen: Color?) -> Bool {
+  if seen is some(color) {
+    any top in pieces { top.color == color and is_top(pieces, top, angle) }
+  } else {
+    every piece in pieces { not piece.span.has(angle) }
+  }
+}
+
+spec fn is_top(pieces: [Piece], top: Piece, angle: Int) -> Bool {
+  top.span.has(angle) and every piece in pieces {
+    if piece.span.has(angle) { piece.layer <= top.layer }
+  }
+}
+
+fn uncovered(pieces: [Piece]) -> List<Run> {
+  proved require every i in 0..pieces.size {
+    every j in i..pieces.size { pieces[i].span.start <= pieces[j].span.start }
+  }
+
+  claim are_apart(result)
+  claim every at in 0..full_turn { is_seen(pieces, at, color_at(result, at)) }
 
   // The heap has each piece that has begun. One that has ended is dropped when it comes to the top.
   var runs = List<Run>(), begun = Heap<Piece>(), angle = 0
-  for next in 0..=pieces.size {
-    until = if next < pieces.size { pieces[next].span.start } else { arcs.full_turn }
+  for next in 0..pieces.size + 1 {
+    invariant angle
+      == if next == 0 {
+        0
+      } else if next <= pieces.size {
+        pieces[next - 1].span.start
+      } else {
+        full_turn
+      }
+
+    invariant are_apart(runs) and every run in runs { run.end() <= angle }
+    invariant every at in 0..angle { is_seen(pieces, at, color_at(runs, at)) }
+    invariant holds_begun(begun.items(), pieces, min(next, pieces.size), angle)
+
+    until = if next < pieces.size { pieces[next].span.start } else { full_turn }
     while angle < until and begun.peek() is some(top) {
+      invariant 0 <= angle <= until
+      invariant next == 0 or pieces[next - 1].span.start <= angle
+      invariant are_apart(runs) and every run in runs { run.end() <= angle }
+      invariant every at in 0..angle { is_seen(pieces, at, color_at(runs, at)) }
+      invariant holds_begun(begun.items(), pieces, next, angle)
+
       end = min(top.span.end, until)
       if end <= angle {
         begun.pop(is_above)
         continue
       }
 
-      extend(edit runs, angle, end, @layers[top.layer].color)
+      prove every piece in begun.items() { piece.layer <= top.layer }
+      prove every at in angle..end { is_top(pieces, top, at) }
+      prove every at in angle..end { is_seen(pieces, at, top.color) }
+      extend(edit runs, angle, end, top.color)
       angle = end
     }
 
+    prove every at in angle..until { color_at(runs, at) is none }
+    prove every at in angle..until { is_seen(pieces, at, none) }
     angle = until
     if next < pieces.size { begun.push(pieces[next], is_above) }
   }
@@ -53,10 +120,26 @@ pub fn Picture.runs(self, radius: F64) -> List<Run> {
   runs
 }
 
+spec fn holds_begun(heap: [Piece], pieces: [Piece], count: Int, angle: Int) -> Bool {
+  is_heap(heap, is_above)
+    and every piece in heap { pieces.has(piece) and piece.span.start <= angle }
+    and every at, piece in pieces {
+      if at < count and piece.span.end > angle { heap.has(piece) }
+    }
+}
+
 fn is_above(a: Piece, b: Piece) -> Bool { a.layer > b.layer }
 
 // Adds a run, or lengthens the last one if the new one continues it.
 fn extend(edit runs: List<Run>, start: Int, end: Int, color: Color) {
+  proved require 0 <= start < end <= full_turn
+  proved require are_apart(runs) and every run in runs { run.end() <= start }
+
+  claim are_apart(runs) and every run in runs { run.end() <= end }
+  claim every at in 0..full_turn {
+    color_at(runs, at) == if start <= at < end { some(color) } else { color_at(old runs, at) }
+  }
+
   if not runs.is_empty() {
     edit last = runs[runs.size - 1]
     if last.color == color and last.arc.start + last.arc.length == start {
