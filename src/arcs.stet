@@ -42,12 +42,12 @@ pub fn Arc.split(self) -> (Span, Span) {
 pub const slot_width = full_turn
 
 // How much of a slot lies between two multiplied angles.
-spec fn overlap(slot: Int, from: Int, to: Int) -> Int {
+pub spec fn overlap(slot: Int, from: Int, to: Int) -> Int {
   max(min(to, (slot + 1) * slot_width) - max(from, slot * slot_width), 0)
 }
 
 // How much of a slot an arc covers, on its way up to the starting angle and after it.
-spec fn covered(slot: Int, slots: Int, arc: Arc) -> Int {
+pub spec fn covered(slot: Int, slots: Int, arc: Arc) -> Int {
   from = arc.start * slots
   to = (arc.start + arc.length) * slots
   overlap(slot, from, to) + overlap(slot + slots, from, to)

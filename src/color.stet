@@ -5,6 +5,15 @@ pub const full_light = 1 << 15
 
 pub type Light = u16 where it <= full_light
 pub data Color { red: Light, green: Light, blue: Light }
+pub type Channel = red | green | blue
+
+pub fn Color.light(self, channel: Channel) -> Light {
+  match channel {
+    :red => @red
+    :green => @green
+    :blue => @blue
+  }
+}
 
 pub const white = Color { red: full_light, green: full_light, blue: full_light }
 

@@ -1,7 +1,9 @@
 // Works out how much light each lamp should give in each slot.
+part proofs/raster
+
 import parallel
-import ./arcs { Angle, Arc, SlotCount, full_turn, half_turn }
-import ./color { Color, Light, full_light }
+import ./arcs { Angle, Arc, SlotCount, full_turn, half_turn, slot_width }
+import ./color { Channel, Color, Light, full_light }
 import ./picture { Picture, Run }
 import ./rig { Direction, Rig }
 import ./rings { Ring, Share }
@@ -62,15 +64,71 @@ pub proof fn opposite_arms_agree(one: Sweep, other: Sweep, arc: Arc) {
   claim (other.travel_over(arc).start - one.travel_over(arc).start).abs() == half_turn
 }
 
-fn sweep_cells(runs: [Run], sweep: Sweep, share: Share, dither: Dither) -> List<Cell> {
-  slots = dither.slots
-  var red = List.filled(slots, 0), green = List.filled(slots, 0), blue = List.filled(slots, 0)
-  for run in runs {
-    arc = sweep.travel_over(run.arc)
-    arcs.fill(edit red, arc, run.color.red)
-    arcs.fill(edit green, arc, run.color.green)
-    arcs.fill(edit blue, arc, run.color.blue)
+// Where the stretch of the picture that a lamp passes in one slot begins. As in arcs.stet, the
+// angle is multiplied by the number of slots, so the stretch is `slot_width` long.
+spec fn Sweep.window(self, slot: Int, slots: Int) -> Int {
+  turn = slots * slot_width
+  from = @start * slots + slot_width * if @direction is :clockwise { slot } else { -slot - 1 }
+  if from < 0 { from + turn } else if from >= turn { from - turn } else { from }
+}
+
+// How much of a window lies between the starting angle and another. The window may cross the
+// starting angle.
+spec fn part_before(window: Int, slots: Int, angle: Int) -> Int {
+  beyond = max(window + slot_width - slots * slot_width, 0)
+  min(max(angle * slots - window, 0), slot_width) + min(angle * slots, beyond)
+}
+
+spec fn part_within(window: Int, slots: Int, run: Run) -> Int {
+  part_before(window, slots, run.end()) - part_before(window, slots, run.arc.start)
+}
+
+// Each run's light, times how much of the window it covers.
+spec fn light_within(window: Int, slots: Int, runs: [Run], channel: Channel) -> Int {
+  runs.sum(run => run.color.light(channel) * part_within(window, slots, run))
+}
+
+// Returns one color's light in each slot, times `slot_width`.
+fn sweep_light(runs: [Run], sweep: Sweep, slots: SlotCount, channel: Channel) -> List<Int> {
+  proved require picture.are_apart(runs)
+
+  claim result.size == slots
+  claim every slot in 0..slots {
+    result[slot] == light_within(sweep.window(slot, slots), slots, runs, channel)
   }
+
+  // With all the runs added, no slot has more than one slot's light.
+  claim every slot in 0..slots { 0 <= result[slot] <= full_light * slot_width } by {
+    light_is_bounded(sweep.window(slot, slots), slots, runs, channel)
+  }
+
+  var sums = List.filled(slots, 0)
+  for at, run in runs {
+    invariant sums.size == slots
+    invariant every slot in 0..slots {
+      sums[slot] == light_within(sweep.window(slot, slots), slots, runs[..at], channel)
+    }
+
+    arc = sweep.travel_over(run.arc)
+    prove every slot in 0..slots {
+      arcs.covered(slot, slots, arc) == part_within(sweep.window(slot, slots), slots, run)
+    } by {
+      travel_matches_window(sweep, slot, slots, run)
+    }
+
+    arcs.fill(edit sums, arc, run.color.light(channel))
+  }
+
+  sums
+}
+
+fn sweep_cells(runs: [Run], sweep: Sweep, share: Share, dither: Dither) -> List<Cell> {
+  proved require picture.are_apart(runs)
+
+  slots = dither.slots
+  red = sweep_light(runs, sweep, slots, :red)
+  green = sweep_light(runs, sweep, slots, :green)
+  blue = sweep_light(runs, sweep, slots, :blue)
 
   // Thresholds go by the place in the picture, so that all the lamps on a ring round alike.
   first_place = sweep.start * slots / full_turn
@@ -87,7 +145,7 @@ fn sweep_cells(runs: [Run], sweep: Sweep, share: Share, dither: Dither) -> List<
 }
 
 fn dimmed(filled: Int, share: Share) -> Light {
-  light = F64(filled / arcs.slot_width) * share
+  light = F64(filled / slot_width) * share
   Light((light + 0.5).to_int() else panic("a share is from 0 to 1"))
 }
 
