@@ -34,6 +34,9 @@ pub spec fn fits_bits(hardware: Rig, slot: [Levels]) -> Bool {
 pub fn dim(hardware: Rig, slots: [List<Cell>]) -> Dimmed {
   claim every slot in result.slots { is_within_limit(hardware, slot) }
   claim every slot in result.slots { fits_bits(hardware, slot) }
+  claim if raster.arms_match(hardware.lamps, slots) {
+    raster.arms_match(hardware.lamps, result.slots)
+  }
 
   // Every slot is the picture's, at one gain, and any more gain would put some slot over the limit.
   claim result.slots.size == slots.size

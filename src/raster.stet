@@ -5,7 +5,7 @@ import parallel
 import ./arcs { Angle, Arc, SlotCount, full_turn, half_turn, slot_width }
 import ./color { Channel, Color, Light, full_light }
 import ./picture { Picture, Run }
-import ./rig { Direction, Rig }
+import ./rig { Direction, Lamp, Rig }
 import ./rings { Ring, Share }
 
 pub type Threshold = u16 where it < full_light
@@ -14,30 +14,128 @@ pub type Threshold = u16 where it < full_light
 // fraction of a level, is added before rounding down.
 pub data Cell { color: Color, threshold: Threshold }
 
+// Whether two lamps are at one radius, on opposite arms.
+pub spec fn are_opposite(one: Lamp, other: Lamp) -> Bool {
+  one.radius == other.radius and (one.angle - other.angle).abs() == half_turn
+}
+
+pub spec fn half_a_turn_after(slot: Int, slots: Int) -> Int {
+  if 2 * slot < slots { slot + slots / 2 } else { slot - slots / 2 }
+}
+
+// Whether lamps on opposite arms are given the same thing, half a turn apart. With an odd number of
+// slots this says nothing, since no slot begins half a turn after another.
+pub spec fn arms_match<T: Exact>(lamps: [Lamp], slots: [List<T>]) -> Bool {
+  (every slot in slots { slot.size == lamps.size }) and every a, one in lamps {
+    every b, other in lamps {
+      if slots.size % 2 == 0 and are_opposite(one, other) {
+        every slot in 0..slots.size {
+          identical(slots[slot][a], slots[half_a_turn_after(slot, slots.size)][b])
+        }
+      }
+    }
+  }
+}
+
 // Returns a list for each slot, with a cell for each lamp.
 pub fn render(hardware: Rig, lamp_rings: [Ring], image: Picture) -> List<List<Cell>> {
+  proved require every ring in lamp_rings { rings.is_whole(hardware.lamps, ring.lamps) }
+
   claim result.size == hardware.slots
   claim every slot in result { slot.size == hardware.lamps.size }
+  claim arms_match(hardware.lamps, result)
 
   by_ring = parallel.filled_by(lamp_rings.size, index => {
-    ring = lamp_rings[index]
-    runs = image.runs(ring.radius)
-    ring.lamps.map(lamp => {
-      path = Sweep { start: hardware.lamps[lamp].angle, direction: hardware.direction }
-      sweep_cells(runs, path, ring.share, Dither.new(hardware.slots, index))
-    })
+    ring_cells(hardware, lamp_rings[index], index, image)
   })
+
+  by_slot(hardware, in_wiring_order(hardware, lamp_rings, by_ring))
+}
+
+// Returns a list for each of the ring's lamps, with a cell for each slot.
+fn ring_cells(hardware: Rig, ring: Ring, index: Int, image: Picture) -> List<List<Cell>> {
+  claim ring_matches(hardware.lamps, ring.lamps, result, hardware.slots)
+
+  runs = image.runs(ring.radius)
+  dither = Dither.new(hardware.slots, index)
+  sweeps = ring.lamps.map(lamp => sweep_cells(runs, Sweep.of(hardware, lamp), ring.share, dither))
+  prove every a, one in ring.lamps {
+    every b, other in ring.lamps {
+      if are_opposite(hardware.lamps[one], hardware.lamps[other]) {
+        sweeps_match(sweeps[a], sweeps[b])
+      }
+    }
+  } by {
+    opposite_cells_match(
+      Sweep.of(hardware, one),
+      Sweep.of(hardware, other),
+      sweeps[a],
+      sweeps[b],
+      runs,
+      ring.share,
+      dither,
+    )
+  }
+
+  sweeps
+}
+
+// Returns a list of cells for each lamp.
+fn in_wiring_order(
+  hardware: Rig,
+  lamp_rings: [Ring],
+  take by_ring: List<List<List<Cell>>>,
+) -> List<List<Cell>> {
+  proved require every ring in lamp_rings { rings.is_whole(hardware.lamps, ring.lamps) }
+  proved require by_ring.size == lamp_rings.size
+  proved require every at, ring in lamp_rings {
+    ring_matches(hardware.lamps, ring.lamps, by_ring[at], hardware.slots)
+  }
+
+  claim lamps_match(hardware.lamps, result)
+  claim every cells in result { cells.size <= hardware.slots }
 
   var by_lamp = List.filled(hardware.lamps.size, List<Cell>())
   for index, sweeps in take by_ring {
-    for at, cells in take sweeps { by_lamp[lamp_rings[index].lamps[at]] = cells }
+    invariant lamps_match(hardware.lamps, by_lamp)
+    invariant every cells in by_lamp { cells.size <= hardware.slots }
+
+    put_ring(edit by_lamp, lamp_rings[index].lamps, sweeps)
   }
+
+  by_lamp
+}
+
+fn put_ring(edit by_lamp: [List<Cell>], positions: [Size], take sweeps: List<List<Cell>>) {
+  proved require sweeps.size == positions.size
+
+  claim every lamp, cells in by_lamp {
+    if positions.has(lamp) {
+      any at in 0..positions.size { positions[at] == lamp and cells == (old sweeps)[at] }
+    } else {
+      cells == (old by_lamp)[lamp]
+    }
+  }
+
+  for at, cells in take sweeps { by_lamp[positions[at]] = cells }
+}
+
+fn by_slot(hardware: Rig, by_lamp: [List<Cell>]) -> List<List<Cell>> {
+  proved require lamps_match(hardware.lamps, by_lamp)
+  proved require every cells in by_lamp { cells.size <= hardware.slots }
+
+  claim result.size == hardware.slots
+  claim arms_match(hardware.lamps, result)
 
   parallel.filled_by(hardware.slots, slot => by_lamp.map(cells => cells[slot]))
 }
 
 // A lamp's way around its ring, from one pulse to the next.
 pub data Sweep { start: Angle, direction: Direction }
+
+fn Sweep.of(hardware: Rig, lamp: Size) -> Sweep {
+  Sweep { start: hardware.lamps[lamp].angle, direction: hardware.direction }
+}
 
 // Which millionth of a degree of the picture the lamp is passing, once it has traveled this far.
 spec fn Sweep.position(self, travel: Int) -> Int {
@@ -122,8 +220,32 @@ fn sweep_light(runs: [Run], sweep: Sweep, slots: SlotCount, channel: Channel) ->
   sums
 }
 
+spec fn are_cells_of(
+  cells: [Cell],
+  sweep: Sweep,
+  runs: [Run],
+  share: Share,
+  dither: Dither,
+) -> Bool {
+  cells.size == dither.slots and every slot, cell in cells {
+    is_cell_of(cell, sweep.window(slot, cells.size), runs, share, dither)
+  }
+}
+
+// A cell depends on the stretch of the picture that it shows, and not on which lamp shows it.
+spec fn is_cell_of(cell: Cell, window: Int, runs: [Run], share: Share, dither: Dither) -> Bool {
+  0 <= window < dither.slots * slot_width
+    and cell.threshold == dither.threshold(window / slot_width)
+    and every channel: Channel {
+      filled = light_within(window, dither.slots, runs, channel)
+      0 <= filled <= full_light * slot_width and cell.color.light(channel) == dimmed(filled, share)
+    }
+}
+
 fn sweep_cells(runs: [Run], sweep: Sweep, share: Share, dither: Dither) -> List<Cell> {
   proved require picture.are_apart(runs)
+
+  claim are_cells_of(result, sweep, runs, share, dither)
 
   slots = dither.slots
   red = sweep_light(runs, sweep, slots, :red)
@@ -134,13 +256,14 @@ fn sweep_cells(runs: [Run], sweep: Sweep, share: Share, dither: Dither) -> List<
   first_place = sweep.start * slots / full_turn
   List.filled_by(slots, slot => {
     place = if sweep.direction is :clockwise { first_place + slot } else { first_place - slot - 1 }
+    prove place.floor_mod(slots) == sweep.window(slot, slots) / slot_width
     shown = Color {
       red: dimmed(red[slot], share),
       green: dimmed(green[slot], share),
       blue: dimmed(blue[slot], share),
     }
 
-    Cell { color: shown, threshold: dither.threshold(place) }
+    Cell { color: shown, threshold: dither.threshold(place.floor_mod(slots)) }
   })
 }
 

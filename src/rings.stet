@@ -4,7 +4,7 @@
 // lamp's share of full brightness is in proportion to its band's area. Where lamps are closer than
 // they are wide, each answers only for the part that's nearest to it, and lamps that follow the
 // same ring split its share.
-import ./rig { Rig }
+import ./rig { Lamp, Rig }
 
 pub type Share = F64 where 0.0 <= it <= 1.0
 
@@ -16,14 +16,21 @@ pub fn Ring.area(self) -> F64 { (@outer - @inner) * (@outer + @inner) }
 
 pub fn Ring.area_per_lamp(self) -> F64 { @area() / F64(@lamps.size) }
 
+// Whether these positions are those of all the lamps at one radius.
+pub spec fn is_whole(lamps: [Lamp], positions: [Size]) -> Bool {
+  every position in positions {
+    position < lamps.size
+      and every at, lamp in lamps { positions.has(at) == (lamp.radius == lamps[position].radius) }
+  }
+}
+
 // Returns the rings from the hub outward. Their bands don't overlap.
 pub fn of(hardware: Rig) -> List<Ring> {
-  var order = List.filled_by(hardware.lamps.size, index => Size(index))
-  order.sort_by_int(index => hardware.lamps[index].radius)
+  claim every ring in result { is_whole(hardware.lamps, ring.lamps) }
 
   half_width = rig.millimeters(hardware.lamp_width) / 2.0
   var rings = List<Ring>()
-  for lamps in order.chunks_by(index => hardware.lamps[index].radius) {
+  for lamps in group_by_radius(hardware.lamps) {
     radius = rig.millimeters(hardware.lamps[lamps[0]].radius)
     var inner = max(radius - half_width, 0.0)
     if not rings.is_empty() {
@@ -33,7 +40,7 @@ pub fn of(hardware: Rig) -> List<Ring> {
       inner = max(inner, middle)
     }
 
-    rings.push(Ring { radius, inner, outer: radius + half_width, lamps: copy lamps, share: 0.0 })
+    rings.push(Ring { radius, inner, outer: radius + half_width, lamps: lamps, share: 0.0 })
   }
 
   var first = 0
@@ -47,6 +54,16 @@ pub fn of(hardware: Rig) -> List<Ring> {
   for edit ring in rings { ring.share = ring.area_per_lamp() / largest }
 
   rings
+}
+
+// Returns the positions of the lamps at each radius, from the hub outward.
+fn group_by_radius(lamps: [Lamp]) -> List<List<Size>> {
+  claim every group in result { group.size > 0 and is_whole(lamps, group) }
+
+  positions = List.filled_by(lamps.size, at => Size(at))
+  var groups = positions.group_by(at => lamps[at].radius).values()
+  groups.sort_by_int(group => lamps[group[0]].radius)
+  groups
 }
 
 // In a group of overlapping lamps, the two at the ends have no neighbor to share their far sides

@@ -12,6 +12,7 @@
 // packed lowest bit first, and is padded with zeros to a whole byte.
 import cursor/low_bits
 import ./power { Levels }
+import ./raster
 import ./rig { Rig }
 
 pub fn encode(hardware: Rig, slots: [List<Levels>]) -> List<u8> {
@@ -19,6 +20,7 @@ pub fn encode(hardware: Rig, slots: [List<Levels>]) -> List<u8> {
   proved require every slot in slots { slot.size == hardware.lamps.size }
   proved require every slot in slots { power.is_within_limit(hardware, slot) }
   proved require every slot in slots { power.fits_bits(hardware, slot) }
+  proved require raster.arms_match(hardware.lamps, slots)
 
   var header = copy "SPN1".bytes
   header.put_le16(u16(hardware.slots))

@@ -1,4 +1,4 @@
-// Lemmas about what a lamp passes in each slot.
+// Lemmas about what a lamp passes in each slot, and about opposite arms.
 part of raster
 
 // The code moves each run into the lamp's travel, and the claims move each slot into the picture.
@@ -63,4 +63,68 @@ proof fn light_so_far(
     prove light_within(window, slots, runs[..count], channel)
       == light_within(window, slots, runs[..count - 1], channel) + run.color.light(channel) * part
   }
+}
+
+// The next three say what `arms_match` does, at the stages before the cells are arranged by slot.
+spec fn sweeps_match(one: [Cell], other: [Cell]) -> Bool {
+  one.size == other.size and every slot in 0..one.size {
+    if one.size % 2 == 0 { one[slot] == other[half_a_turn_after(slot, one.size)] }
+  }
+}
+
+spec fn ring_matches(lamps: [Lamp], positions: [Size], sweeps: [List<Cell>], slots: Int) -> Bool {
+  sweeps.size == positions.size
+    and (every cells in sweeps { cells.size == slots })
+    and (every position in positions { position < lamps.size })
+    and every a, one in positions {
+      every b, other in positions {
+        if are_opposite(lamps[one], lamps[other]) { sweeps_match(sweeps[a], sweeps[b]) }
+      }
+    }
+}
+
+spec fn lamps_match(lamps: [Lamp], by_lamp: [List<Cell>]) -> Bool {
+  by_lamp.size == lamps.size and every a, one in lamps {
+    every b, other in lamps {
+      if are_opposite(one, other) { sweeps_match(by_lamp[a], by_lamp[b]) }
+    }
+  }
+}
+
+proof fn opposite_cells_match(
+  one: Sweep,
+  other: Sweep,
+  ones: [Cell],
+  others: [Cell],
+  runs: [Run],
+  share: Share,
+  dither: Dither,
+) {
+  require one.direction == other.direction
+  require are_cells_of(ones, one, runs, share, dither),
+    are_cells_of(others, other, runs, share, dither)
+
+  claim if (one.start - other.start).abs() == half_turn { sweeps_match(ones, others) }
+
+  slots = dither.slots
+  if (one.start - other.start).abs() == half_turn and slots % 2 == 0 {
+    prove every slot in 0..slots { ones[slot] == others[half_a_turn_after(slot, slots)] } by {
+      later = half_a_turn_after(slot, slots)
+      opposite_windows_match(one, other, slot, slots)
+      prove ones[slot].color.light(:red) == others[later].color.light(:red)
+      prove ones[slot].color.light(:green) == others[later].color.light(:green)
+      prove ones[slot].color.light(:blue) == others[later].color.light(:blue)
+    }
+  }
+}
+
+proof fn opposite_windows_match(one: Sweep, other: Sweep, slot: Int, slots: SlotCount) {
+  require one.direction == other.direction, (one.start - other.start).abs() == half_turn
+  require slots % 2 == 0, 0 <= slot < slots
+
+  claim one.window(slot, slots) == other.window(half_a_turn_after(slot, slots), slots)
+
+  prove (one.start * slots - other.start * slots).abs() == half_turn * slots
+  prove 0 <= one.start * slots < slots * slot_width
+    and 0 <= other.start * slots < slots * slot_width
 }
