@@ -19,7 +19,7 @@ pub fn full_gain(hardware: Rig) -> Gain { Gain(hardware.top_level() * 256) }
 // Both sides are multiplied by the top level, so that nothing is rounded.
 pub spec fn is_within_limit(hardware: Rig, slot: [Levels]) -> Bool {
   supply = hardware.supply
-  top = hardware.top_level()
+  top = (1 << hardware.bits) - 1
   lit = slot.sum(lamp => Int(lamp.red) + Int(lamp.green) + Int(lamp.blue))
   hardware.lamps.size * supply.idle * top + lit * supply.channel <= supply.limit * top
 }
