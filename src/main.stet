@@ -13,6 +13,10 @@ import ./rings
 import ./slot_table
 import ./source { Mistake }
 
+// `save` is the only way to change a file, and `run` says when it's called.
+claim never uses files except [files.read, save]
+claim never uses save except [run]
+
 type FrameCount = Int where it >= 1
 
 // Turns a picture into time slots for the lamps on a spinning arm.
@@ -52,6 +56,10 @@ fn load<T: Owned>(file: cli.File, parse: fn(Str) -> T fails Mistake) -> T {
 }
 
 fn refuse_to_overwrite(output: cli.File, others: [cli.File]) {
+  claim if succeeds {
+    every other in others { io.is_same_file(output.path(), other.path()) returned false }
+  }
+
   for other in others {
     is_same = io.is_same_file(output.path(), other.path()) catch e {
       fail Failure { exit_code: cannot_start, message: e.unquoted() }
@@ -65,12 +73,40 @@ fn refuse_to_overwrite(output: cli.File, others: [cli.File]) {
 }
 
 fn save(file: cli.File, bytes: [u8]) {
+  claim before io.save(path, contents, _) { identical(path, file.path()) and contents == bytes }
+  claim never uses files except [io.save]
+
   io.save(file.path(), bytes) catch e {
     fail Failure { exit_code: cannot_write, message: e.unquoted() }
   }
 }
 
+spec fn are_inputs(others: [cli.File], options: Options) -> Bool {
+  others.size == 3
+    and identical(others[0], options.rig_file)
+    and identical(others[1], options.picture_file)
+    and identical(others[2], options.timings_file)
+}
+
 fn run(options: Options) {
+  // The first thing that's saved is the table, and its bytes keep the rules of the rig that was
+  // read.
+  claim before save(file, bytes) {
+    if not save called {
+      identical(file, options.table_file) and any load<Rig>(source, _) returned hardware {
+        identical(source, options.rig_file) and slot_table.keeps_rules(hardware, bytes)
+      }
+    }
+  }
+
+  // Nothing is saved until all three inputs have been read without a mistake, or over one of them.
+  claim before save(_, _) { load.calls.size == 3 and load never failed }
+  claim before save(file, _) {
+    any refuse_to_overwrite(output, others) returned _ {
+      identical(output, file) and are_inputs(others, options)
+    }
+  }
+
   hardware = load(options.rig_file, rig.parse)
   image = load(options.picture_file, drawing.parse)
   turns = motor.simulate(hardware, load(options.timings_file, motor.parse))

@@ -108,3 +108,20 @@ test "each frame needs a turn" with scenarios {
     expect run_command("{arguments} --frames 0").exit_code == 2
   })
 }
+
+test "if the disk fails, each output is the old one or the whole new one" with scenarios {
+  with_tool(() => {
+    expect run_command(arguments).exit_code == 0
+    (table, view) = (read_file_bytes("out"), read_file_bytes("view"))
+    write_file("out", "old")
+    write_file("view", "old")
+
+    scenarios.set_disk_fault(:error_after(each(0..6)), optional: true, checks_next_run: false)
+    exit_code = run_command(arguments).exit_code
+    is_new = (read_file_bytes("out") == table, read_file_bytes("view") == view)
+    expect is_new.0 or read_file("out") == "old"
+    expect is_new.1 or read_file("view") == "old"
+    expect is_new.0 or not is_new.1
+    expect exit_code == 3 or (exit_code == 0 and is_new == (true, true))
+  })
+}
