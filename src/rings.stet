@@ -45,8 +45,11 @@ pub fn of(hardware: Rig) -> List<Ring> {
 
   var first = 0
   for next in 1..=rings.size {
-    if next < rings.size and rings[next].inner <= rings[next - 1].outer { continue }
-    trim_ends(edit rings[first..next])
+    if next < rings.size and rings[next].radius - rings[next - 1].radius < 2.0 * half_width - 1e-6 {
+      continue
+    }
+
+    if next - first > 1 { trim_ends(edit rings[first..next], 2.0 * half_width) }
     first = next
   }
 
@@ -69,12 +72,23 @@ fn group_by_radius(lamps: [Lamp]) -> List<List<Size>> {
 // In a group of overlapping lamps, the two at the ends have no neighbor to share their far sides
 // with. If they had to light all of that, they would be bright rims, and the rest would be dimmed
 // to match. So their far sides are cut back until their bands are no wider than the group's
-// average.
-fn trim_ends(edit group: [Ring]) {
+// average. But an end keeps as much as it alone lights, and the group keeps a lamp's width.
+fn trim_ends(edit group: [Ring], lamp_width: F64) {
   last = group.size - 1
   average = (group[last].outer - group[0].inner) / F64(group.size)
-  group[0].inner = (group[0].outer - average).clamp(group[0].inner, group[0].radius)
-  group[last].outer = (group[last].inner + average).clamp(group[last].radius, group[last].outer)
+  spare = (lamp_width - (group[last].radius - group[0].radius)) / 2.0
+  group[0].inner = max(
+    group[0].inner,
+    group[0].radius - far_side(group[0].outer - group[0].radius, average, spare),
+  )
+  group[last].outer = min(
+    group[last].outer,
+    group[last].radius + far_side(group[last].radius - group[last].inner, average, spare),
+  )
+}
+
+fn far_side(near_side: F64, average: F64, spare: F64) -> F64 {
+  max(average - near_side, max(near_side, spare))
 }
 
 // The lamps with this much to light run at full brightness.

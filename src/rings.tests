@@ -46,3 +46,87 @@ fn expect_even(first: u8, others: [u8]) {
   expect densities.all(density => (density / densities[0]).is_near(1.0, 1e-3))
   for at in 1..rings.size { expect rings[at - 1].outer <= rings[at].inner }
 }
+
+// The rest use a model that knows nothing of bands: each lamp spreads its light evenly over all
+// that its width sweeps. The lamps are 2 mm wide, and these radii are in hundredths of a
+// millimeter.
+fn swept_by_both(one: Int, other: Int) -> F64 {
+  (inner, outer) = (max(max(one, other) - 100, 0), min(one, other) + 100)
+  if inner < outer { F64(outer * outer - inner * inner) } else { 0.0 }
+}
+
+// Returns the average brightness of what each lamp sweeps, with its neighbors' light added. A last
+// lamp, far from the rest, says what 1 is.
+fn brightness(radii: [Int]) -> List<F64> {
+  all = radii + [100_000]
+  rings = rings_for("arm 0 {all.map(radius => source.show_thousandths(10 * radius)).join(" ")}")
+  var densities = List.filled(all.size, 0.0)
+  for ring in rings {
+    for lamp in ring.lamps {
+      densities[lamp] = ring.share / swept_by_both(all[lamp], all[lamp])
+    }
+  }
+
+  radii.map(radius => {
+    var light = 0.0
+    for lamp, other in all { light += densities[lamp] * swept_by_both(radius, other) }
+    light / swept_by_both(radius, radius) / densities[radii.size]
+  })
+}
+
+fn spaced(first: Int, gaps: [Int]) -> List<Int> {
+  var radii: List<Int> = [first]
+  for gap in gaps { radii.push(radii[radii.size - 1] + gap) }
+  radii
+}
+
+fn is_even(brightnesses: [F64], tolerance: F64) -> Bool {
+  brightnesses.all(seen => (seen - 1.0).abs() <= tolerance)
+}
+
+table Spacing     | gap: Int {
+  same_ring       | 0
+  hair            | 1
+  close           | 10
+  half            | 100
+  barely_overlaps | 199
+  touches         | 200
+  apart           | 333
+}
+
+type Spacings = List<Spacing> where it.size <= 40
+
+test "lamps that don't overlap are equally bright" (first: u8, spacings: Spacings) {
+  gaps = spacings.map(spacing => spacing.gap).filter(gap => gap == 0 or gap >= 200)
+  expect is_even(brightness(spaced(first, gaps)), 1e-9)
+}
+
+test "a strip that begins on the hub is even to its rim" {
+  expect is_even(brightness(each([0, 200], [0, 200, 400])), 1e-9)
+}
+
+test "lamps at almost one radius are as bright as if they were at one" {
+  expect is_even(brightness(spaced(2000, List.filled(9, 1))), 0.03)
+}
+
+test "a lamp that barely overlaps a crowd isn't dimmed with it" {
+  expect is_even(brightness(spaced(1000, List.filled(10, 10) + [199])).last_items(1), 0.01)
+}
+
+test "a strip of overlapping lamps is even, away from its ends" (first: u8) {
+  pitch = each(5, 50, 70, 100, 150, 199)
+  radii = spaced(first, List.filled(1500 / pitch, pitch))
+  for at, seen in brightness(radii) {
+    if radii[0] + 400 <= radii[at] <= radii[radii.size - 1] - 200 {
+      // Where the pitch doesn't divide the width, the overlaps are stripes that no share can
+      // remove.
+      expect is_even([seen], if 200 % pitch == 0 { 1e-9 } else { 0.15 })
+    }
+  }
+}
+
+// The light of a crowd fades over a lamp's width at its edge, so a lamp there has about half.
+test "however lamps overlap, none is far from even" (first: u8, spacings: Spacings) {
+  radii = spaced(first, spacings.map(spacing => spacing.gap))
+  expect brightness(radii).all(seen => 0.4 <= seen <= 1.3)
+}
