@@ -53,7 +53,7 @@ pub fn draw(
 }
 
 fn draw_frame(lamp_rings: [Ring], trails: [Trail], size: FrameSize) -> List<List<u8>> {
-  pixel_width = 2.0 * margin * lamp_rings[lamp_rings.size - 1].outer / F64(size)
+  pixel_width = 2.0 * margin * lamp_rings[lamp_rings.size - 1].outer() / F64(size)
   parallel.filled_by(size, row => {
     y = (F64(size - 1) / 2.0 - F64(row)) * pixel_width
     var bytes = List<u8>()
@@ -71,16 +71,16 @@ fn draw_frame(lamp_rings: [Ring], trails: [Trail], size: FrameSize) -> List<List
 fn glow_at(lamp_rings: [Ring], trails: [Trail], x: F64, y: F64, pixel_width: F64) -> Glow {
   radius = (x * x + y * y).sqrt()
   (inner, outer) = (max(radius - pixel_width / 2.0, 0.0), radius + pixel_width / 2.0)
-  rim = lamp_rings[lamp_rings.size - 1].outer
+  rim = lamp_rings[lamp_rings.size - 1].outer()
   if inner >= rim { return backdrop }
 
   angle = x.atan2(y) / tau
   half_spread = min(pixel_width / (tau * radius), 1.0) / 2.0
   var glow = Glow {}
-  for index in lamp_rings.partition_point(ring => ring.outer <= inner)..lamp_rings.size {
+  for index in lamp_rings.partition_point(ring => ring.outer() <= inner)..lamp_rings.size {
     ring = lamp_rings[index]
-    if ring.inner >= outer { break }
-    part = (min(ring.outer, outer) - max(ring.inner, inner)) / (outer - inner)
+    if ring.inner() >= outer { break }
+    part = (min(ring.outer(), outer) - max(ring.inner(), inner)) / (outer - inner)
     glow.add(trails[index].average(angle - half_spread, angle + half_spread), F32(part))
   }
 

@@ -56,7 +56,7 @@ pub fn render(hardware: Rig, lamp_rings: [Ring], image: Picture) -> List<List<Ce
 fn ring_cells(hardware: Rig, ring: Ring, index: Int, image: Picture) -> List<List<Cell>> {
   claim ring_matches(hardware.lamps, ring.lamps, result, hardware.slots)
 
-  runs = image.runs(ring.radius)
+  runs = image.runs(rig.millimeters(ring.radius))
   dither = Dither.new(hardware.slots, index)
   sweeps = ring.lamps.map(lamp => sweep_cells(runs, Sweep.of(hardware, lamp), ring.share, dither))
   prove every a, one in ring.lamps {

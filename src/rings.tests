@@ -18,7 +18,7 @@ test "lamps on the same ring split its share" {
 }
 
 test "lamps that overlap split the band between them" {
-  expect rings_for("arm 0 10 12 20\narm 180 11 13 20.5").map(ring => (ring.inner, ring.outer))
+  expect rings_for("arm 0 10 12 20\narm 180 11 13 20.5").map(ring => (ring.inner(), ring.outer()))
     == [(9.25, 10.5), (10.5, 11.5), (11.5, 12.5), (12.5, 13.75), (19.0, 20.25), (20.25, 21.5)]
 }
 
@@ -40,11 +40,11 @@ fn expect_even(first: u8, others: [u8]) {
   expect rings.any(ring => ring.share == 1.0)
 
   densities = rings.map(ring => {
-    ring.share * F64(ring.lamps.size) / (ring.outer * ring.outer - ring.inner * ring.inner)
+    ring.share * F64(ring.lamps.size) / (ring.outer() * ring.outer() - ring.inner() * ring.inner())
   })
 
   expect densities.all(density => (density / densities[0]).is_near(1.0, 1e-3))
-  for at in 1..rings.size { expect rings[at - 1].outer <= rings[at].inner }
+  for at in 1..rings.size { expect rings[at - 1].outer() <= rings[at].inner() }
 }
 
 // The rest use a model that knows nothing of bands: each lamp spreads its light evenly over all
