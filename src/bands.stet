@@ -11,7 +11,7 @@ pub const per_micrometer = 1000
 pub type Nanometers = Int where 0 <= it <= 2 * rig.max_micrometers * per_micrometer
 pub type Length = Int where 0 <= it <= rig.max_micrometers * per_micrometer
 
-pub data Band { inner: Nanometers, outer: Nanometers }
+pub data Band { inner: Nanometers, outer: Nanometers } where inner < outer
 
 pub spec fn are_rising(radii: [Length]) -> Bool {
   every at in 1..radii.size { radii[at - 1] < radii[at] }
@@ -27,7 +27,6 @@ spec fn lit_alone(radii: [Length], reach: Int, at: Int) -> Int {
 // A ring isn't given light for any area that it can't reach, or denied it for what only it can.
 spec fn is_fair(band: Band, radii: [Length], reach: Int, at: Int) -> Bool {
   radii[at] - reach <= band.inner <= radii[at] <= band.outer <= radii[at] + reach
-    and band.inner < band.outer
     and band.outer - band.inner >= lit_alone(radii, reach, at)
 }
 

@@ -10,6 +10,7 @@ pub type Share = F64 where 0.0 <= it <= 1.0
 
 // `lamps` has positions in the rig's list.
 pub data Ring { radius: Micrometers, band: Band, lamps: List<Size>, share: Share }
+  where 1 <= lamps.size <= rig.max_lamps
 
 // The band's edges, in millimeters.
 pub fn Ring.inner(self) -> F64 { F64(@band.inner) / 1e6 }
@@ -30,12 +31,27 @@ pub spec fn is_whole(lamps: [Lamp], positions: [Size]) -> Bool {
   }
 }
 
+// Every band gets the same light for its area, and one ring runs at full brightness.
+spec fn are_even(rings: [Ring]) -> Bool {
+  any brightest in rings {
+    brightest.share == 1.0 and every ring in rings { is_even(ring, brightest.area_per_lamp()) }
+  }
+}
+
+// Whether a ring's lamps together light its band as one lamp at full brightness would light
+// `unit_area`, to within rounding.
+spec fn is_even(ring: Ring, unit_area: F64) -> Bool {
+  opaque
+  area = F64(ring.band.outer - ring.band.inner) * F64(ring.band.outer + ring.band.inner)
+  (ring.share * F64(ring.lamps.size) * unit_area / area - 1.0).abs() <= 1e-12
+}
+
 // Returns the rings from the hub outward.
 pub fn of(hardware: Rig) -> List<Ring> {
   // Every lamp is on one ring, with all the others at its radius.
   claim every ring in result {
     is_whole(hardware.lamps, ring.lamps)
-      and ring.lamps.size > 0
+      and ring.lamps.size == hardware.lamps.count(lamp => lamp.radius == ring.radius)
       and ring.radius == hardware.lamps[ring.lamps[0]].radius
   }
 
@@ -50,6 +66,8 @@ pub fn of(hardware: Rig) -> List<Ring> {
     hardware.lamp_width * bands.per_micrometer / 2,
   )
 
+  claim are_even(result)
+
   groups = group_by_radius(hardware.lamps)
   radii = groups.map(group => bands.Length(hardware.lamps[group[0]].radius * bands.per_micrometer))
   ring_bands = bands.of(radii, hardware.lamp_width * bands.per_micrometer / 2)
@@ -62,8 +80,7 @@ pub fn of(hardware: Rig) -> List<Ring> {
     }
   })
 
-  largest = largest_area_per_lamp(unshared)
-  shared = unshared.map(ring => Ring { ..ring, share: ring.area_per_lamp() / largest })
+  shared = with_shares(unshared)
   prove every at, group in groups { shared[at].lamps == group }
   prove shared.map(ring => ring.band) == ring_bands
   prove shared.map(ring => bands.Length(ring.radius * bands.per_micrometer)) == radii
@@ -73,6 +90,10 @@ pub fn of(hardware: Rig) -> List<Ring> {
 // Returns the positions of the lamps at each radius, from the hub outward.
 fn group_by_radius(lamps: [Lamp]) -> List<List<Size>> {
   claim every group in result { group.size > 0 and is_whole(lamps, group) }
+  claim every group in result {
+    group.size == lamps.count(lamp => lamp.radius == lamps[group[0]].radius)
+  }
+
   claim every at in 1..result.size {
     lamps[result[at - 1][0]].radius < lamps[result[at][0]].radius
   }
@@ -87,9 +108,59 @@ fn group_by_radius(lamps: [Lamp]) -> List<List<Size>> {
   groups
 }
 
+fn with_shares(rings: [Ring]) -> List<Ring> {
+  proved require rings.size > 0
+
+  claim result.size == rings.size and are_even(result)
+  claim every at, ring in rings {
+    result[at].radius == ring.radius
+      and result[at].band == ring.band
+      and result[at].lamps == ring.lamps
+  }
+
+  largest = largest_area_per_lamp(rings)
+  prove every ring in rings { 1e-6 <= ring.area_per_lamp() <= 1e25 } by { area_is_in_range(ring) }
+  shared = rings.map(ring => ring.with_share(largest))
+  spec brightest = rings.find_where(ring => ring.area_per_lamp() == largest) else 0
+  prove rings[brightest].area_per_lamp() == largest
+  prove shared[brightest].share == 1.0 and identical(shared[brightest].area_per_lamp(), largest)
+  prove every ring in shared { is_even(ring, largest) }
+  shared
+}
+
 // The lamps with this much to light run at full brightness.
 pub fn largest_area_per_lamp(rings: [Ring]) -> F64 {
+  claim every ring in rings { ring.area_per_lamp() <= result }
+  claim rings.is_empty() or any ring in rings { ring.area_per_lamp() == result }
+
   var largest = 0.0
-  for ring in rings { largest = max(largest, ring.area_per_lamp()) }
+  for at, ring in rings {
+    invariant every passed in rings[..at] { passed.area_per_lamp() <= largest }
+    invariant if at == 0 {
+      largest == 0.0
+    } else {
+      any passed in rings[..at] { passed.area_per_lamp() == largest }
+    }
+
+    proof area_is_in_range(ring)
+    largest = max(largest, ring.area_per_lamp())
+  }
+
   largest
+}
+
+proof fn area_is_in_range(ring: Ring) {
+  claim 0.5 <= ring.area() <= 1e24
+  claim 1e-6 <= ring.area_per_lamp() <= 1e25
+}
+
+fn Ring.with_share(self, largest: F64) -> Ring {
+  proved require @area_per_lamp() <= largest <= 1e25
+
+  claim result.radius == @radius and result.band == @band and result.lamps == @lamps
+  claim is_even(result, largest)
+  claim if @area_per_lamp() == largest { result.share == 1.0 }
+
+  proof area_is_in_range(self)
+  Ring { ..self, share: @area_per_lamp() / largest }
 }
