@@ -17,11 +17,15 @@ pub fn full_gain(hardware: Rig) -> Gain { Gain(hardware.top_level() * 256) }
 
 // A slot's current is every lamp's idle current, plus a part of the channel current for each level.
 // Both sides are multiplied by the top level, so that nothing is rounded.
-pub spec fn is_within_limit(hardware: Rig, slot: [Levels]) -> Bool {
+spec fn draws_at_most(hardware: Rig, slot: [Levels], microamps: Int) -> Bool {
   supply = hardware.supply
   top = (1 << hardware.bits) - 1
   lit = slot.sum(lamp => Int(lamp.red) + Int(lamp.green) + Int(lamp.blue))
-  hardware.lamps.size * supply.idle * top + lit * supply.channel <= supply.limit * top
+  hardware.lamps.size * supply.idle * top + lit * supply.channel <= microamps * top
+}
+
+pub spec fn is_within_limit(hardware: Rig, slot: [Levels]) -> Bool {
+  draws_at_most(hardware, slot, hardware.supply.limit)
 }
 
 // A level with too many bits would spill into its neighbor's when they're packed.
@@ -124,11 +128,20 @@ fn level(light: Light, threshold: Threshold, gain: Gain) -> u8 {
   claim if light == 0 or gain == 0 { result == 0 }
   claim Int(result) * 256 < Int(gain) + 256
 
+  // It's less than one level from being in proportion to the light.
+  claim (Int(result) * 256 * full_light - Int(light) * Int(gain)).abs() < 256 * full_light
+
   u8((u32(light) * u32(gain) + u32(threshold) * 256) / (256 * full_light))
 }
 
 // The current of the heaviest slot, rounded up.
 pub fn peak_microamps(hardware: Rig, slots: [List<Levels>]) -> Int {
+  claim if every slot in slots { is_within_limit(hardware, slot) } {
+    result <= hardware.supply.limit
+  }
+
+  claim every slot in slots { draws_at_most(hardware, slot, result) }
+
   var most = 0
   for slot in slots { most = max(most, slot.sum(lamp => lamp.total())) }
   lit = (most * hardware.supply.channel).ceil_div(hardware.top_level())

@@ -268,6 +268,11 @@ fn sweep_cells(runs: [Run], sweep: Sweep, share: Share, dither: Dither) -> List<
 }
 
 fn dimmed(filled: Int, share: Share) -> Light {
+  require 0 <= filled <= full_light * slot_width
+
+  claim never panics
+  claim (F64(result) - F64(filled / slot_width) * share).abs() <= 0.500001
+
   light = F64(filled / slot_width) * share
   Light((light + 0.5).to_int() else panic("a share is from 0 to 1"))
 }
@@ -288,6 +293,10 @@ fn Dither.new(slots: SlotCount, ring_index: Int) -> Dither {
 }
 
 fn Dither.threshold(self, place: Int) -> Threshold {
+  require 0 <= place < @slots
+
+  claim never panics
+
   rank = (place * @stride + @offset).floor_mod(@slots)
   Threshold((2 * rank + 1) * full_light / (2 * @slots))
 }

@@ -84,3 +84,11 @@ test "a turn uses evenly spaced thresholds, once each" (slots: FewSlots, ring_in
   ranks = List.filled_by(slots, place => Int(dither.threshold(place)) * slots / full_light)
   expect ranks.sorted() == List.filled_by(slots, rank => rank)
 }
+
+test "with many slots, the thresholds are still evenly spaced" {
+  slots = each(720, 30_030, 32_768, 65_521, 65_535)
+  dither = Dither.new(slots, each(0, 65_534))
+  for rank, threshold in List.filled_by(slots, place => dither.threshold(place)).sorted() {
+    expect (F64(threshold) - (F64(rank) + 0.5) / F64(slots) * F64(full_light)).abs() < 1.0
+  }
+}
