@@ -4,7 +4,9 @@
 // It never jumps to slot 0 at a pulse, since that would skip or repeat slots whenever the speed
 // changed. It carries on from where it is, at a pace that will end the table just as the next pulse
 // is due.
-import ./arcs { SlotCount }
+part proofs/controller
+
+import ./arcs { Extent, SlotCount, full_turn }
 import ./rig { Rig, Speeds, microseconds_per_minute }
 
 pub type TurnTime = Int where it >= 1
@@ -59,9 +61,20 @@ pub fn Controller.slot_at(self, elapsed: Elapsed) -> Size? {
   (try @position(elapsed)).floor_div(steps_per_slot).floor_mod(@slots)
 }
 
-// Returns how far the table has been played, in turns. It's 0 at a pulse if the picture is upright.
-pub fn Controller.turns_played(self, elapsed: Elapsed) -> F64? {
-  F64(try @position(elapsed)) / F64(@steps_per_turn())
+// Returns the most that the picture is out of upright during a turn of this length, or none if the
+// whole turn is dark. The table and the arm both move steadily, so it's at one end of the lit part.
+pub fn Controller.tilt(self, turn: TurnTime) -> Extent? {
+  claim (result is none) == (@slot_at(0) is none)
+
+  at_start = try @steps_ahead(0, turn)
+  at_end = try @steps_ahead(min(turn, @speeds.longest_turn()), turn)
+  steps = min(max(at_start.abs(), at_end.abs()), @steps_per_turn() / 2)
+  (steps * full_turn).ceil_div(@steps_per_turn())
+}
+
+// How far the table is ahead of the arm.
+fn Controller.steps_ahead(self, elapsed: Elapsed, turn: TurnTime) -> Int? {
+  (try @position(elapsed)) - @steps_per_turn() * elapsed / turn
 }
 
 fn Controller.position(self, elapsed: Elapsed) -> Int? {
@@ -164,4 +177,45 @@ proof fn whole_slots(slots: Int, elapsed: Int, turn: Int) {
   claim (slots * steps_per_slot * elapsed / turn).floor_div(steps_per_slot)
     == elapsed * slots / turn
   claim 0 <= elapsed * slots / turn < slots
+}
+
+spec fn slots_apart(one: Int, other: Int, slots: Int) -> Int {
+  min((one - other).abs(), slots - (one - other).abs())
+}
+
+// At no moment is the slot that's showing further from the arm's place than the tilt says, give or
+// take the one slot that rounding can add.
+pub proof fn tilt_covers_every_moment(controller: Controller, turn: TurnTime, elapsed: Elapsed) {
+  require elapsed < turn
+
+  claim if controller.slot_at(elapsed) is some(slot) {
+    controller.tilt(turn) is some(angle)
+      and (slots_apart(slot, elapsed * controller.slots / turn, controller.slots) - 1) * full_turn
+        <= angle * controller.slots
+  }
+
+  if controller.plan is some(plan) and elapsed <= controller.speeds.longest_turn() {
+    (slots, whole) = (controller.slots, controller.steps_per_turn())
+    lit = min(turn, controller.speeds.longest_turn())
+    at_end = plan.lead + (whole - plan.lead) * lit / plan.expected - whole * lit / turn
+    most = max(plan.lead.abs(), at_end.abs())
+    (shown, arm) =
+      (plan.lead + (whole - plan.lead) * elapsed / plan.expected, whole * elapsed / turn)
+    drift_is_between_ends(
+      plan.lead,
+      whole - plan.lead,
+      plan.expected,
+      whole,
+      turn,
+      elapsed,
+      lit,
+      most,
+    )
+    whole_slots(slots, elapsed, turn)
+    close_steps_are_close_slots(shown, arm, slots, most)
+    angle_covers_steps(min(most, whole / 2), slots)
+    prove controller.steps_ahead(0, turn) == plan.lead
+    prove controller.steps_ahead(lit, turn) == at_end
+    prove controller.position(elapsed) == shown
+  }
 }

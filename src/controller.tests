@@ -12,6 +12,11 @@ fn after_turns(turns: [Int]) -> Controller {
   controller
 }
 
+// How far the table has been played, in turns. It's 0 at a pulse if the picture is upright.
+fn Controller.turns_played(self, elapsed: Elapsed) -> F64? {
+  F64(try @position(elapsed)) / F64(@steps_per_turn())
+}
+
 fn slot_after(turns: [Int], elapsed: Elapsed) -> Size? { after_turns(turns).slot_at(elapsed) }
 
 test "the lamps are dark unless the speed is known and allowed" {

@@ -1,5 +1,6 @@
 // These tests run the real main on a simulated machine.
 import server/scenarios { CommandResult, read_file, read_file_bytes, run_command, write_file }
+import ./controller
 
 const rig_text = """
   slots 4
@@ -123,5 +124,49 @@ test "if the disk fails, each output is the old one or the whole new one" with s
     expect is_new.1 or read_file("view") == "old"
     expect is_new.0 or not is_new.1
     expect exit_code == 3 or (exit_code == 0 and is_new == (true, true))
+  })
+}
+
+// The rig below allows turns of 500 to 2,000 microseconds.
+type TurnTime = Int where 400 <= it <= 2600
+type Jolts = List<(TurnTime, Int)> where 1 <= it.size <= 5
+
+// Watches the slot that shows in every microsecond. Returns the number of turns that were lit, and
+// the most slots that lay between one that showed and the arm.
+fn watch(hardware: Rig, times: [Int]) -> (Int, Int) {
+  var firmware = controller.Controller.new(hardware), lit_turns = 0, worst = 0
+  for time in times {
+    var is_lit = false
+    for elapsed in 0..time {
+      slot = firmware.slot_at(elapsed) else continue
+      apart = (slot - elapsed * hardware.slots / time).abs()
+      worst = max(worst, min(apart, hardware.slots - apart))
+      is_lit = true
+    }
+
+    lit_turns += Int(is_lit)
+    firmware = firmware.after_turn(time)
+  }
+
+  (lit_turns, worst)
+}
+
+test "the summary's tilt is that of the slots that really show" (jolts: Jolts) with scenarios {
+  with_tool(() => {
+    // Each jolt is followed by two turns that differ only a little, so that small tilts are tried.
+    times = jolts.flat_map(((time, drift)) => [time, time + drift % 40, time + 2 * (drift % 40)])
+    text = rig_text.replace("slots 4", "slots 240").replace("600 1800", "30000 120000")
+    write_file("rig", text)
+    write_file("timings", times.map(time => "{time}").join(" "))
+    words = run_command(arguments).stdout.lines()[2].words().list()
+
+    (lit_turns, worst) = watch(rig.parse(text), times)
+    expect words[3].to_int() == lit_turns
+    if lit_turns > 0 {
+      // A slot is 1.5 degrees. The tilt is rounded to a tenth, and is taken at the pulse, which is
+      // a microsecond after the last that was watched. That adds under a slot.
+      degrees = words[9].to_float() else panic("there's no tilt")
+      expect -1.55 <= degrees - 1.5 * F64(worst) <= 3.05
+    }
   })
 }

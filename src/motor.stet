@@ -1,4 +1,5 @@
 // Runs the controller against a list of turn times. Within each turn, the arm's speed is steady.
+import ./arcs
 import ./controller { Controller, TurnTime }
 import ./rig { Rig }
 import ./source { Mistake }
@@ -29,6 +30,11 @@ pub fn simulate(hardware: Rig, times: [TurnTime]) -> List<Turn> {
       and turn.controller.last_turn == times.get(at - 1)
   }
 
+  // The controller gets every pulse, so its claims about one turn after another apply.
+  claim every at in 1..result.size {
+    result[at].controller == result[at - 1].controller.after_turn(times[at - 1])
+  }
+
   var turns = List<Turn>(), current = Controller.new(hardware)
   for time in times {
     turns.push(Turn { time, controller: current })
@@ -44,10 +50,5 @@ pub fn Turn.slot_at(self, part: F64) -> Size? {
 }
 
 // Returns the most that the picture is out of upright during this turn, in degrees, or none if the
-// whole turn is dark. The table and the arm both move steadily, so it's at one end of the lit part.
-pub fn Turn.tilt(self) -> F64? {
-  lit_time = min(@time, @controller.speeds.longest_turn())
-  at_start = try @controller.turns_played(0)
-  at_end = (try @controller.turns_played(lit_time)) - F64(lit_time) / F64(@time)
-  min(360.0 * max(at_start.abs(), at_end.abs()), 180.0)
-}
+// whole turn is dark.
+pub fn Turn.tilt(self) -> F64? { F64(try @controller.tilt(@time)) / F64(arcs.degree) }
