@@ -36,3 +36,15 @@ test "a motor that wanders by 10% over 100 turns tilts the picture by under half
 
   for turn in turns_of(times)[1..] { expect turn.tilt() is some(degrees) and degrees < 0.5 }
 }
+
+type Change = Int where -400 <= it <= 400
+type Changes = List<Change> where it.size <= 40
+
+// A trend that suddenly reverses puts the guess out by two changes, and nothing carries over.
+test "however a motor wanders, the tilt is at most about twice a turn's change" (changes: Changes) {
+  var times: List<TurnTime> = [40_000]
+  for change in changes { times.push(times[times.size - 1] + change) }
+  largest = changes.map(change => change.abs()).max() else 0
+  limit = 360.0 * 2.1 * F64(largest) / F64(times.min() else 1)
+  for turn in turns_of(times)[1..] { expect turn.tilt() is some(degrees) and degrees <= limit }
+}
