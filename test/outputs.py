@@ -24,6 +24,11 @@ def read_table():
     return top, rows
 
 
+def read_turn_limits():
+    """Returns the shortest and longest turns that the table's header allows."""
+    return struct.unpack_from("<II", open("out.slots", "rb").read(), 8)
+
+
 def read_preview():
     """Returns a function from x and y to the pixel's color, as in a picture file."""
     data = open("out.png", "rb").read()
