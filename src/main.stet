@@ -45,11 +45,11 @@ const cannot_start = 2
 const cannot_write = 3
 
 fn load<T: Owned>(file: cli.File, parse: fn(Str) -> T fails Mistake) -> T {
-  text = io.read_text(file.path()) catch e {
+  bytes = io.read(file.path()) catch e {
     fail Failure { exit_code: cannot_start, message: e.unquoted() }
   }
 
-  parse(text) catch e {
+  parse(source.decode(bytes)) catch e {
     place = if e.line is some(line) { "{file.path()}:{line}" } else { "{file.path()}" }
     fail Failure { exit_code: bad_input, message: "{place}: {e.message}" }
   }

@@ -170,3 +170,20 @@ test "the summary's tilt is that of the slots that really show" (jolts: Jolts) w
     }
   })
 }
+
+test "a mistake on any line of any input is reported there, and nothing is written" with scenarios {
+  with_tool(() => {
+    name = each("rig", "picture", "timings")
+    lines = (read_file(name) else panic("it's an input")).lines().map(line => copy line.bytes)
+    at = each(0..lines.size + 1)
+
+    // The last is a comment with a degree sign, as an editor that doesn't use UTF-8 would save it.
+    mistake = each(copy "oops".bytes, copy `"open`.bytes, concat(["# 90", [u8(0xb0)]]))
+    before = lines[..at] + [copy "".bytes, copy "  # a comment".bytes]
+    write_file(name, (before + [mistake] + lines[at..]).join(each("\n", "\r\n").bytes))
+
+    result = run_command(arguments)
+    expect result.exit_code == 1 and result.stderr.starts_with("spinarm: {name}:{at + 3}: ")
+    expect read_file_bytes("out") is none and read_file_bytes("view") is none
+  })
+}

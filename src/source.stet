@@ -11,6 +11,13 @@ type Thousandths = Decimal(3)
 
 const blanks = ascii_set(" \t")
 
+// Returns a file's bytes as text.
+pub fn decode(bytes: [u8]) -> Str {
+  if bytes.utf8() is some(text) { return text }
+  index = bytes.split('\n').list().find_where(line => line.utf8() is none)
+  fail Mistake { line: index.map(at => at + 1), message: "it isn't UTF-8 text" }
+}
+
 // Calls `handle` for each line that has words. It's a mistake if `handle` leaves some unread.
 pub fn each_line(text: Str, handle: fn(edit Line) fails Mistake) {
   for index, content in text.trim_prefix("\u{feff}").lines() {
