@@ -52,15 +52,11 @@ pub fn of(radii: [Length], reach: Length) -> List<Band> {
 
   var bands = List<Band>()
   for next in 1..radii.size + 1 {
-    invariant bands.size < next or bands.size == radii.size
     invariant next <= radii.size or bands.size == radii.size
     invariant are_fair(bands, radii[..bands.size], reach)
     invariant bands.size == 0
       or bands.size == radii.size
       or radii[bands.size] - radii[bands.size - 1] >= 2 * reach
-    invariant every at in bands.size + 1..min(next, radii.size) {
-      radii[at] - radii[at - 1] < 2 * reach
-    }
 
     if next < radii.size and radii[next] - radii[next - 1] < 2 * reach { continue }
     bands.append(of_group(radii[bands.size..next], reach))

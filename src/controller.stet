@@ -199,8 +199,6 @@ pub proof fn tilt_covers_every_moment(controller: Controller, turn: TurnTime, el
     lit = min(turn, controller.speeds.longest_turn())
     at_end = plan.lead + (whole - plan.lead) * lit / plan.expected - whole * lit / turn
     most = max(plan.lead.abs(), at_end.abs())
-    (shown, arm) =
-      (plan.lead + (whole - plan.lead) * elapsed / plan.expected, whole * elapsed / turn)
     drift_is_between_ends(
       plan.lead,
       whole - plan.lead,
@@ -212,10 +210,5 @@ pub proof fn tilt_covers_every_moment(controller: Controller, turn: TurnTime, el
       most,
     )
     whole_slots(slots, elapsed, turn)
-    close_steps_are_close_slots(shown, arm, slots, most)
-    angle_covers_steps(min(most, whole / 2), slots)
-    prove controller.steps_ahead(0, turn) == plan.lead
-    prove controller.steps_ahead(lit, turn) == at_end
-    prove controller.position(elapsed) == shown
   }
 }

@@ -86,14 +86,8 @@ fn uncovered(pieces: [Piece]) -> List<Run> {
         full_turn
       }
 
-    invariant are_apart(runs) and every run in runs { run.end() <= angle }
-    invariant every at in 0..angle { is_seen(pieces, at, color_at(runs, at)) }
-    invariant holds_begun(begun.items(), pieces, min(next, pieces.size), angle)
-
     until = if next < pieces.size { pieces[next].span.start } else { full_turn }
     while angle < until and begun.peek() is some(top) {
-      invariant 0 <= angle <= until
-      invariant next == 0 or pieces[next - 1].span.start <= angle
       invariant are_apart(runs) and every run in runs { run.end() <= angle }
       invariant every at in 0..angle { is_seen(pieces, at, color_at(runs, at)) }
       invariant holds_begun(begun.items(), pieces, next, angle)
@@ -104,15 +98,11 @@ fn uncovered(pieces: [Piece]) -> List<Run> {
         continue
       }
 
-      prove every piece in begun.items() { piece.layer <= top.layer }
       prove every at in angle..end { is_top(pieces, top, at) }
-      prove every at in angle..end { is_seen(pieces, at, top.color) }
       extend(edit runs, angle, end, top.color)
       angle = end
     }
 
-    prove every at in angle..until { color_at(runs, at) is none }
-    prove every at in angle..until { is_seen(pieces, at, none) }
     angle = until
     if next < pieces.size { begun.push(pieces[next], is_above) }
   }

@@ -96,12 +96,7 @@ fn in_wiring_order(
   claim every cells in result { cells.size <= hardware.slots }
 
   var by_lamp = List.filled(hardware.lamps.size, List<Cell>())
-  for index, sweeps in take by_ring {
-    invariant lamps_match(hardware.lamps, by_lamp)
-    invariant every cells in by_lamp { cells.size <= hardware.slots }
-
-    put_ring(edit by_lamp, lamp_rings[index].lamps, sweeps)
-  }
+  for index, sweeps in take by_ring { put_ring(edit by_lamp, lamp_rings[index].lamps, sweeps) }
 
   by_lamp
 }
@@ -202,7 +197,7 @@ fn sweep_light(runs: [Run], sweep: Sweep, slots: SlotCount, channel: Channel) ->
 
   var sums = List.filled(slots, 0)
   for at, run in runs {
-    invariant sums.size == slots
+    // Each slot has the light of the runs so far.
     invariant every slot in 0..slots {
       sums[slot] == light_within(sweep.window(slot, slots), slots, runs[..at], channel)
     }
@@ -256,7 +251,6 @@ fn sweep_cells(runs: [Run], sweep: Sweep, share: Share, dither: Dither) -> List<
   first_place = sweep.start * slots / full_turn
   List.filled_by(slots, slot => {
     place = if sweep.direction is :clockwise { first_place + slot } else { first_place - slot - 1 }
-    prove place.floor_mod(slots) == sweep.window(slot, slots) / slot_width
     shown = Color {
       red: dimmed(red[slot], share),
       green: dimmed(green[slot], share),

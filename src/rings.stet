@@ -82,7 +82,6 @@ pub fn of(hardware: Rig) -> List<Ring> {
 
   shared = with_shares(unshared)
   prove every at, group in groups { shared[at].lamps == group }
-  prove shared.map(ring => ring.band) == ring_bands
   prove shared.map(ring => bands.Length(ring.radius * bands.per_micrometer)) == radii
   shared
 }
@@ -119,12 +118,11 @@ fn with_shares(rings: [Ring]) -> List<Ring> {
   }
 
   largest = largest_area_per_lamp(rings)
-  prove every ring in rings { 1e-6 <= ring.area_per_lamp() <= 1e25 } by { area_is_in_range(ring) }
+  prove every ring in rings { 1e-6 <= ring.area_per_lamp() <= 1e25 }
   shared = rings.map(ring => ring.with_share(largest))
   spec brightest = rings.find_where(ring => ring.area_per_lamp() == largest) else 0
   prove rings[brightest].area_per_lamp() == largest
   prove shared[brightest].share == 1.0 and identical(shared[brightest].area_per_lamp(), largest)
-  prove every ring in shared { is_even(ring, largest) }
   shared
 }
 
@@ -161,6 +159,5 @@ fn Ring.with_share(self, largest: F64) -> Ring {
   claim is_even(result, largest)
   claim if @area_per_lamp() == largest { result.share == 1.0 }
 
-  proof area_is_in_range(self)
   Ring { ..self, share: @area_per_lamp() / largest }
 }

@@ -86,6 +86,8 @@ pub fn encode(hardware: Rig, slots: [List<Levels>]) -> List<u8> {
   for at, slot in slots {
     invariant writer.pending == 0 and writer.out.starts_with(start)
     invariant writer.out.size == header_size + at * size
+
+    // The slots so far read back, and adding another leaves them alone.
     invariant every done in 0..at {
       read_slot(writer.out, header_size + done * size, lamps, bits) == slots[done]
     }
@@ -95,13 +97,11 @@ pub fn encode(hardware: Rig, slots: [List<Levels>]) -> List<u8> {
     prove every done in 0..at {
       read_slot(writer.out, header_size + done * size, lamps, bits) == slots[done]
     } by {
-      prove 0 <= done * size and done * size + size <= at * size
       slot_is_kept(before, writer.out, header_size + done * size, lamps, bits)
     }
   }
 
   proof header_is_kept(hardware, start, writer.out)
-  prove read_slots(writer.out) == slots
   writer.finish()
 }
 
@@ -114,8 +114,6 @@ fn header(hardware: Rig) -> List<u8> {
   bytes.put_le32(u32(hardware.speeds.shortest_turn()))
   bytes.put_le32(u32(hardware.speeds.longest_turn()))
   bytes.extend([u8(hardware.bits), 0, 0, 0])
-  prove bytes.le32(8) is some(shortest) and shortest == hardware.speeds.shortest_turn()
-  prove bytes.le32(12) is some(longest) and longest == hardware.speeds.longest_turn()
   bytes
 }
 
@@ -130,9 +128,6 @@ fn put_slot(edit writer: low_bits.Writer, slot: [Levels], bits: rig.Bits) {
   spec start = 8 * writer.out.size
   for at, lamp in slot {
     invariant writer.out.starts_with(old writer.out) and writer.position() == start + at * 3 * bits
-    invariant every done in 0..at {
-      writer.number_at(start + done * 3 * bits, 3 * bits) == packed(slot[done], bits)
-    }
 
     spec before = writer
     proof packed_fits(lamp, bits)
@@ -140,7 +135,6 @@ fn put_slot(edit writer: low_bits.Writer, slot: [Levels], bits: rig.Bits) {
     prove every done in 0..at {
       writer.number_at(start + done * 3 * bits, 3 * bits) == packed(slot[done], bits)
     } by {
-      prove 0 <= done * 3 * bits and done * 3 * bits + 3 * bits <= at * 3 * bits
       number_is_kept(before, writer, start + done * 3 * bits, 3 * bits)
     }
   }
@@ -148,7 +142,6 @@ fn put_slot(edit writer: low_bits.Writer, slot: [Levels], bits: rig.Bits) {
   spec unpadded = writer
   writer.align()
   prove every at, lamp in slot { read_lamp(writer.out, start + at * 3 * bits, bits) == lamp } by {
-    prove 0 <= at * 3 * bits and at * 3 * bits + 3 * bits <= slot.size * 3 * bits
     number_reads_back(unpadded, writer, start + at * 3 * bits, 3 * bits)
     lamp_reads_back(writer.out, start + at * 3 * bits, lamp, bits)
   }

@@ -11,20 +11,13 @@ proof fn travel_matches_window(sweep: Sweep, slot: Int, slots: SlotCount, run: R
 
   arc = sweep.travel_over(run.arc)
   (lamp, from, length) = (sweep.start * slots, run.arc.start * slots, run.arc.length * slots)
-  turn = slots * slot_width
-  prove 0 <= lamp < turn and 0 <= from < turn and 0 <= length and from + length <= turn
-  prove run.end() * slots == from + length
   prove (arc.start + arc.length) * slots == arc.start * slots + length
-  prove 0 <= arc.start * slots < turn
   if sweep.direction is :clockwise {
     prove arc.start == run.arc.start - sweep.start
       or arc.start == run.arc.start - sweep.start + full_turn
-    prove arc.start * slots == from - lamp or arc.start * slots == from - lamp + turn
   } else {
     gap = sweep.start - run.arc.start - run.arc.length
     prove arc.start == gap or arc.start == gap + full_turn
-    prove arc.start * slots == lamp - from - length
-      or arc.start * slots == lamp - from - length + turn
   }
 }
 
@@ -56,12 +49,6 @@ proof fn light_so_far(
   if count > 0 {
     run = runs[count - 1]
     light_so_far(window, slots, runs, channel, count - 1, run.arc.start)
-    prove run.arc.start * slots <= run.end() * slots <= angle * slots
-    part = part_within(window, slots, run)
-    prove part >= 0
-    prove 0 <= run.color.light(channel) * part <= full_light * part
-    prove light_within(window, slots, runs[..count], channel)
-      == light_within(window, slots, runs[..count - 1], channel) + run.color.light(channel) * part
   }
 }
 
@@ -124,7 +111,6 @@ proof fn opposite_windows_match(one: Sweep, other: Sweep, slot: Int, slots: Slot
 
   claim one.window(slot, slots) == other.window(half_a_turn_after(slot, slots), slots)
 
-  prove (one.start * slots - other.start * slots).abs() == half_turn * slots
   prove 0 <= one.start * slots < slots * slot_width
     and 0 <= other.start * slots < slots * slot_width
 }

@@ -8,7 +8,7 @@ proof fn packed_fits(lamp: Levels, bits: rig.Bits) {
     cases bits
   }
 
-  claim u64.wrap(packed(lamp, bits)) % pow2(3 * bits) == packed(lamp, bits) by { cases bits }
+  claim u64.wrap(packed(lamp, bits)) % pow2(3 * bits) == packed(lamp, bits)
 }
 
 proof fn lamp_reads_back(file: [u8], position: Int, lamp: Levels, bits: rig.Bits) {
@@ -25,18 +25,6 @@ proof fn number_is_kept(before: low_bits.Writer, after: low_bits.Writer, positio
   require after.extends(before), 0 <= position, position + n <= before.position()
 
   claim after.number_at(position, n) == before.number_at(position, n)
-
-  low_bits.matching_bits_give_same_number(
-    after.out,
-    after.out.size,
-    after.buffer,
-    before.out,
-    before.out.size,
-    before.buffer,
-    before.position(),
-    position,
-    n,
-  )
 }
 
 proof fn number_reads_back(before: low_bits.Writer, after: low_bits.Writer, position: Int, n: Int) {
@@ -44,15 +32,6 @@ proof fn number_reads_back(before: low_bits.Writer, after: low_bits.Writer, posi
   require position + n <= before.position() <= 8 * after.out.size
 
   claim low_bits.number_at(after.out, position, n) == before.number_at(position, n)
-
-  prove every i in position..position + n {
-    low_bits.written_bit(after.out, after.out.size, after.buffer, i)
-      == low_bits.bit_at(after.out, i)
-  }
-
-  low_bits.written_number_reads_back(
-    after.out, before.out, before.out.size, before.buffer, position, n,
-  )
 }
 
 // The rest say that bytes which are added at the end change nothing that's before them.
@@ -69,7 +48,6 @@ proof fn slot_is_kept(before: [u8], after: [u8], offset: Int, lamps: Int, bits: 
       == read_lamp(before, 8 * offset + lamp * 3 * bits, bits)
   } by {
     position = 8 * offset + lamp * 3 * bits
-    prove 0 <= lamp * 3 * bits and lamp * 3 * bits + 3 * bits <= lamps * 3 * bits
     level_is_kept(before, after, position, bits)
     level_is_kept(before, after, position + bits, bits)
     level_is_kept(before, after, position + 2 * bits, bits)
@@ -80,14 +58,10 @@ proof fn level_is_kept(before: [u8], after: [u8], position: Int, bits: Int) {
   require after.starts_with(before), 0 <= position, position + bits <= 8 * before.size
 
   claim low_bits.number_at(after, position, bits) == low_bits.number_at(before, position, bits)
-
-  low_bits.same_bits_give_same_number(after, position, before, position, bits)
 }
 
 proof fn header_is_kept(hardware: Rig, before: [u8], after: [u8]) {
   require after.starts_with(before), has_header_for(hardware, before)
 
   claim has_header_for(hardware, after)
-
-  prove after.le32(8) == before.le32(8) and after.le32(12) == before.le32(12)
 }
