@@ -52,14 +52,18 @@ pub fn draw(
   Image { width: columns * size, rows }
 }
 
+// A ring's band as floats, which every pixel needs. All lengths here are in nanometers.
+type Edges { inner: F64, outer: F64 }
+
 fn draw_frame(lamp_rings: [Ring], trails: [Trail], size: FrameSize) -> List<List<u8>> {
-  pixel_width = 2.0 * margin * lamp_rings[lamp_rings.size - 1].outer() / F64(size)
+  bands = lamp_rings.map(ring => Edges { inner: F64(ring.band.inner), outer: F64(ring.band.outer) })
+  pixel_width = 2.0 * margin * bands[bands.size - 1].outer / F64(size)
   parallel.filled_by(size, row => {
     y = (F64(size - 1) / 2.0 - F64(row)) * pixel_width
     var bytes = List<u8>()
     for column in 0..size {
       x = (F64(column) - F64(size - 1) / 2.0) * pixel_width
-      bytes.extend(to_pixel(glow_at(lamp_rings, trails, x, y, pixel_width)))
+      bytes.extend(to_pixel(glow_at(bands, trails, x, y, pixel_width)))
     }
 
     bytes
@@ -68,19 +72,19 @@ fn draw_frame(lamp_rings: [Ring], trails: [Trail], size: FrameSize) -> List<List
 
 // Averages the light over a patch that's a pixel long each way, along the radius and around the
 // ring.
-fn glow_at(lamp_rings: [Ring], trails: [Trail], x: F64, y: F64, pixel_width: F64) -> Glow {
+fn glow_at(bands: [Edges], trails: [Trail], x: F64, y: F64, pixel_width: F64) -> Glow {
   radius = (x * x + y * y).sqrt()
   (inner, outer) = (max(radius - pixel_width / 2.0, 0.0), radius + pixel_width / 2.0)
-  rim = lamp_rings[lamp_rings.size - 1].outer()
+  rim = bands[bands.size - 1].outer
   if inner >= rim { return backdrop }
 
   angle = x.atan2(y) / tau
   half_spread = min(pixel_width / (tau * radius), 1.0) / 2.0
   var glow = Glow {}
-  for index in lamp_rings.partition_point(ring => ring.outer() <= inner)..lamp_rings.size {
-    ring = lamp_rings[index]
-    if ring.inner() >= outer { break }
-    part = (min(ring.outer(), outer) - max(ring.inner(), inner)) / (outer - inner)
+  for index in bands.partition_point(band => band.outer <= inner)..bands.size {
+    band = bands[index]
+    if band.inner >= outer { break }
+    part = (min(band.outer, outer) - max(band.inner, inner)) / (outer - inner)
     glow.add(trails[index].average(angle - half_spread, angle + half_spread), F32(part))
   }
 

@@ -12,10 +12,6 @@ pub type Share = F64 where 0.0 <= it <= 1.0
 pub data Ring { radius: Micrometers, band: Band, lamps: List<Size>, share: Share }
   where 1 <= lamps.size <= rig.max_lamps
 
-// The band's edges, in millimeters.
-pub fn Ring.inner(self) -> F64 { F64(@band.inner) / 1e6 }
-pub fn Ring.outer(self) -> F64 { F64(@band.outer) / 1e6 }
-
 // The band's area in square nanometers, divided by pi.
 pub fn Ring.area(self) -> F64 {
   F64(@band.outer - @band.inner) * F64(@band.outer + @band.inner)

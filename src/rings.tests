@@ -4,6 +4,10 @@ fn rings_for(lamps: Str) -> List<Ring> {
   of(rig.parse("slots 8\nlamp-width 2\nspeed 1 9\nchannel-current 1\ncurrent-limit 1\n{lamps}"))
 }
 
+// The band's edges, in millimeters.
+fn Ring.inner(self) -> F64 { F64(@band.inner) / 1e6 }
+fn Ring.outer(self) -> F64 { F64(@band.outer) / 1e6 }
+
 fn percentages(lamps: Str) -> List<Int> {
   rings_for(lamps).map(ring => (100.0 * ring.share).round().to_int() else panic("NaN"))
 }
