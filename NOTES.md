@@ -20,12 +20,14 @@ SPEC.md is a brief, so these were decided here.
 - A slot that a shape only partly covers gets that part of its light.
 - A lamp's brightness goes by the area that it alone has to light. Lamps at one radius share it, and so do lamps that overlap. The dark between lamps that don't touch isn't made up for.
 - Where lamps overlap, their light fades to about half over a lamp's width at the edge of the group, and uneven overlaps leave stripes. The preview draws each ring in a band of its own, and shows neither.
-- Light that falls between two levels is dithered around the ring, so a dim color with few bits is lit in only some slots.
+- Light that falls between two levels is dithered around the ring, so a dim color with few bits is lit in only some slots. Light is kept in 32,768ths of full, so a very dim color close to the hub can round to dark.
 - With an odd number of slots, opposite arms are half a slot out of step, so their edges are shaded differently.
 - A polygon that crosses itself fills all that it winds around.
+- The summary's tilt is rounded to the nearest tenth of a degree, and leaves out the width of a slot.
 - Both ends of the speed range are allowed.
 - After a spell in the dark, the table starts again from slot 0. If the motor is still speeding up, the picture leans for the few turns that it takes to learn the trend.
 - A rig is refused if its dark lamps alone are over the limit, if a slot would last under 2 microseconds at its top speed, or if no whole number of microseconds is an allowed turn.
 - A rig's numbers have at most three decimals, and none is rounded. Lengths go up to 100 m, currents to 1,000 A and speeds to 1,000,000 rpm.
 - In the preview, every turn counts equally, and dark turns dim their frame. That includes the first, which is always dark. White is the most that the rig could show evenly with no current limit.
+- A byte that isn't UTF-8 is a mistake on its line, even in a comment.
 - Nothing is written if an input has a mistake, or if an output is one of the inputs. Each output is replaced whole. The table is written first, and stays if the preview then can't be written.

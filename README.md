@@ -51,14 +51,20 @@ The file's layout is at the top of src/slot_table.stet. Levels are proportional 
 The preview assumes firmware that works as src/controller.stet does. At each pulse it predicts the next turn's length, and sets a pace that ends the table just as the next pulse is due. It's dark until it has measured a turn, after a turn outside the allowed range, and as soon as a turn has taken too long.
 
 ## What's proved
-- **Current.** The levels that are packed into the table fit their bits, and no slot of them draws more than the limit. The picture is dimmed no further than that needs. Reading the limit from the rig file and packing the bits are only tested.
-- **Speed.** The controller shows a slot exactly when the last turn's speed was allowed and this turn isn't already too slow.
-- **The starting angle.** Filling an arc gives each slot exactly the part that the arc covers, wherever it lies, so no light is lost and no slot is filled twice. While the lamps are lit, the controller only ever stays on its slot or moves to the next, and a pulse doesn't change the slot. Finding a shape's arcs, and which of them are hidden, is only tested.
-- **Opposite arms.** A lamp at any angle, turning either way, is given an arc for just the part of its turn when it's over that arc, so a lamp on the opposite arm gets it exactly half a turn later. That their finished slots match is only tested.
-- **Upright.** Whatever came before, after three turns at one allowed speed, the next such turn has every slot in its place.
+The proofs start from the rig and the picture as they were read. Reading the three files is only tested.
+- **The table.** The bytes that are saved as the table read back, by the layout in src/slot_table.stet, as exactly the levels that were worked out.
+- **Current.** No slot in those bytes draws more than the limit, and the picture is dimmed no further than that needs. The peak that's worked out for the summary is at least what any slot draws.
+- **Speed.** The controller shows a slot exactly when the last turn's speed was allowed and this turn isn't already too slow. A turn is between the header's shortest and longest exactly when its speed is allowed.
+- **The starting angle.** Given the arcs in which the shapes meet a ring, each angle gets the top shape's color once, with no gap or overlap. A lamp's finished slot has the light of just the stretch that it passes then, at any lamp angle and either way around, and never more than one slot's worth. While the lamps are lit, the controller only ever stays on its slot or moves to the next, and a pulse doesn't change the slot. Finding the arcs, and putting each lamp's slots at its own place in the wiring order, are only tested.
+- **Opposite arms.** With an even number of slots, two lamps at one radius on opposite arms have the same levels in the saved table, half a turn apart. With an odd number their slots don't line up, and only the point above applies.
+- **Upright.** Whatever came before, after three turns at one allowed speed, the next such turn has every slot in its place. In any turn, the slot that's showing is never further from the arm than that turn's tilt plus one slot. That the tilt isn't overstated, that the summary prints the worst one, and how small it stays while the speed changes are only tested.
+- **Even brightness.** Each ring's lamps are dimmed to give the same light for the area of its band. Bands never overlap, lie within their lamps' reach, and are at least as wide as what those lamps alone light. So a ring that overlaps no other has exactly the band that it sweeps. A level is less than one level from being in proportion to its light. That dithering averages this out is only tested. So is how even overlapping lamps look: in the layouts tried, what a lamp sweeps is 0.4 to 1.3 times as bright as it should be, and the middle of a strip whose pitch divides the lamps' width is even.
+- **Your files.** Nothing is saved until all three inputs have been read without a mistake, or to a file that hasn't first been found to be none of them. The messages and their line numbers, that the preview doesn't replace the table, and that a failing disk leaves each output whole are only tested.
 
 ## What's only tested
-The geometry is compared with plain point-by-point versions. Also tested are even brightness, the tilt while the speed is changing, the lettering, the preview, the messages, and that no input is overwritten. Scripts in test/ read the built program's table and PNG back with a separate reader. Indexes and sums that aren't proved safe are checked at run time.
+Besides what's named above, the geometry is compared with plain point-by-point versions, and brightness with a model that knows nothing of the bands. The lettering, the colors and the preview are tested too. Scripts in test/ read the built program's table and PNG back with a separate reader, and check drawn rigs' tables against the numbers in their rig files.
+
+Indexes, sums and ranges that aren't proved safe are checked at run time, and the proofs say nothing about a run that such a check stops. No real firmware has been tried.
 
 ## Size and speed
 A table holds up to 65,535 slots and 65,535 lamps, as memory allows: a run takes about 30 bytes for each lamp in each slot, counting at least four slots for each pixel of `--size`. On four cores, 144 lamps in 1,024 slots take 0.02 s. 1,024 lamps in 8,192 slots take 0.2 s, or 0.6 s with 100,000 shapes.
