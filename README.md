@@ -56,7 +56,7 @@ The proofs start from the rig and the picture as they were read. Reading the thr
 - **Current.** No slot in those bytes draws more than the limit, and the picture is dimmed no further than that needs. The peak that's worked out for the summary is at least what any slot draws.
 - **Speed.** The controller shows a slot exactly when the last turn's speed was allowed and this turn isn't already too slow. A turn is between the header's shortest and longest exactly when its speed is allowed.
 - **The starting angle.** Given the arcs in which the shapes meet a ring, each angle gets the top shape's color once, with no gap or overlap. A lamp's finished slot has the light of just the stretch that it passes then, at any lamp angle and either way around, and never more than one slot's worth. While the lamps are lit, the controller only ever stays on its slot or moves to the next, and a pulse doesn't change the slot. Finding the arcs, and putting each lamp's slots at its own place in the wiring order, are only tested.
-- **Opposite arms.** With an even number of slots, two lamps at one radius on opposite arms have the same levels in the saved table, half a turn apart. With an odd number their slots don't line up, and only the point above applies.
+- **Opposite arms.** With an even number of slots, two lamps at one radius on opposite arms have the same levels in the saved table, half a turn apart. With an odd number their slots don't line up, but each still shows just the stretch that it passes.
 - **Upright.** Whatever came before, after three turns at one allowed speed, the next such turn has every slot in its place. In any turn, the slot that's showing is never further from the arm than that turn's tilt plus one slot. That the tilt isn't overstated, that the summary prints the worst one, and how small it stays while the speed changes are only tested.
 - **Even brightness.** Each ring's lamps are dimmed to give the same light for the area of its band. Bands never overlap, lie within their lamps' reach, and are at least as wide as what those lamps alone light. So a ring that overlaps no other has exactly the band that it sweeps. A level is less than one level from being in proportion to its light. That dithering averages this out is only tested. So is how even overlapping lamps look: in the layouts tried, what a lamp sweeps is 0.4 to 1.3 times as bright as it should be, and the middle of a strip whose pitch divides the lamps' width is even.
 - **Your files.** Nothing is saved until all three inputs have been read without a mistake, or to a file that hasn't first been found to be none of them. The messages and their line numbers, that the preview doesn't replace the table, and that a failing disk leaves each output whole are only tested.
