@@ -3,15 +3,18 @@ import ./raster
 
 // Two arms, whose lamps are interleaved. It allows turns of 20,000 to 100,000 microseconds.
 fn preview(picture_text: Str, timings: Str, frames: Int, size: FrameSize) -> Image {
-  hardware = rig.parse("""
-    slots 1800
-    speed 600 3000
-    lamp-width 2
-    channel-current 1
-    current-limit 999
-    strip 0 1 4 5
-    strip 180 3 4 5
-    """)
+  rig_lines = "slots 1800\nspeed 600 3000\nstrip 0 1 4 5\nstrip 180 3 4 5"
+  preview_of(rig_lines, picture_text, timings, frames, size)
+}
+
+fn preview_of(
+  rig_lines: Str,
+  picture_text: Str,
+  timings: Str,
+  frames: Int,
+  size: FrameSize,
+) -> Image {
+  hardware = rig.parse("lamp-width 2\nchannel-current 1\ncurrent-limit 999\n{rig_lines}")
   lamp_rings = rings.of(hardware)
   dimmed = power.dim(hardware, raster.render(hardware, lamp_rings, drawing.parse(picture_text)))
   turns = motor.simulate(hardware, motor.parse(timings))
@@ -60,3 +63,16 @@ test "a flat color comes back as it was given, from the hub to the rim" {
 }
 
 expect preview("circle 0 0 50", "40000", 1, 1).rows.size == 1
+
+test "a dark color is the same beside white as beside black, with many slots" {
+  image = preview_of(
+    "slots 65535\nspeed 100 450\nstrip 0 1 2 5",
+    "color {each("000000", "ffffff")}\ncircle 0 0 50\ncolor 101010\npolygon 0 0 0 50 -50 0",
+    "200000 200000",
+    2,
+    21,
+  )
+
+  // These are in the top left quarter of the second frame.
+  for at in 5..9 { expect image.rows[at][3 * (21 + at)] == 0x10 }
+}
