@@ -57,3 +57,23 @@ test "turns that follow a speed outside the range add no light" {
   expect expose("slots 36\narm 0 20", top_right, "19999 100001 40000")[0].percent(0, 360) == 0
   expect expose("slots 36\narm 0 20", top_right, "19999 40000 40000")[0].percent(0, 90) == 50
 }
+
+type ManySlots = Int where 1000 <= it <= 10_000
+type Degrees = Int where 1 <= it <= 178
+
+test "the light in one part of a ring doesn't depend on the rest of it" (
+  slots: ManySlots,
+  reds: [u8; 2],
+  from: Degrees,
+) {
+  (left, right) = (Int(reds[0]).hex(2), Int(reds[1]).hex(2))
+  left_half = "color {left}0000\npolygon 0 -50 0 50 -50 50 -50 -50"
+  (alone, beside) = (left_half, "color {right}0000\ncircle 0 0 50\n{left_half}")
+  seen = [alone, beside].map(picture_text => {
+    trail = expose("slots {slots}\narm 0 20", picture_text, "40000 40000")[0]
+    F64(trail.average(F64(180 + from) / 360.0, F64(181 + from) / 360.0).red)
+  })
+
+  // The smallest step that a preview can show is 3e-4.
+  expect (seen[0] - seen[1]).abs() < 1e-6
+}
