@@ -67,4 +67,4 @@ Besides what's named above, the geometry is compared with plain point-by-point v
 Indexes, sums and ranges that aren't proved safe are checked at run time, and the proofs say nothing about a run that such a check stops. No real firmware has been tried.
 
 ## Size and speed
-A table holds up to 65,535 slots and 65,535 lamps, as memory allows: a run takes about 30 bytes for each lamp in each slot, counting at least four slots for each pixel of `--size`. On four cores, 144 lamps in 1,024 slots take 0.02 s. 1,024 lamps in 8,192 slots take 0.2 s, or 0.6 s with 100,000 shapes.
+A table holds up to 65,535 slots and 65,535 lamps, as memory allows: a run takes about 45 bytes for each lamp in each slot, counting at least four slots for each pixel of `--size`. On four cores, 144 lamps in 1,024 slots take 0.02 s. 1,024 lamps in 8,192 slots take 0.2 s, or 0.6 s with 100,000 shapes.

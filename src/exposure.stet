@@ -11,15 +11,16 @@ import ./rig { Rig }
 import ./rings { Ring }
 
 // Light for each unit of area, where 1 is white at full brightness.
-pub data Glow { red: F32 = 0.0, green: F32 = 0.0, blue: F32 = 0.0 }
+pub data Glow { red: F64 = 0.0, green: F64 = 0.0, blue: F64 = 0.0 }
 
-pub inline fn Glow.add(edit self, other: Glow, weight: F32) {
+pub inline fn Glow.add(edit self, other: Glow, weight: F64) {
   @red += other.red * weight
   @green += other.green * weight
   @blue += other.blue * weight
 }
 
-// One ring's light. `totals[n]` is the sum of its first n bins, clockwise from the top.
+// One ring's light. `totals[n]` is the sum of its first n bins, clockwise from the top. A pixel is
+// the small difference between two large totals, so an F32 would be too coarse for them.
 pub type Trail { totals: List<Glow> }
 
 // Returns a trail for each ring. Every turn counts equally, since a lamp's average light over a
@@ -39,13 +40,13 @@ pub fn trails(
 
   white = F64(turns.size * hardware.top_level()) / rings.largest_area_per_lamp(lamp_rings)
   parallel.map(lamp_rings, ring => {
-    weight = F32(1.0 / (white * ring.area()))
+    weight = 1.0 / (white * ring.area())
     var totals = List.filled(bins + 1, Glow {})
     for lamp in ring.lamps {
       start = (hardware.lamps[lamp].angle * bins + full_turn / 2) / full_turn
       for bin, lamps in by_bin {
         place = if hardware.direction is :clockwise { start + bin } else { start - bin - 1 }
-        totals[place.floor_mod(bins) + 1].add(lamps[lamp], weight)
+        totals[place.floor_mod(bins) + 1].add(lamps[lamp].glow(), weight)
       }
     }
 
@@ -54,19 +55,29 @@ pub fn trails(
   })
 }
 
+// A lamp's levels in one bin, summed over the turns. There's one for every lamp in every bin, so
+// they're kept small.
+type Tally { red: F32 = 0.0, green: F32 = 0.0, blue: F32 = 0.0 }
+
+fn Tally.glow(self) -> Glow {
+  Glow { red: F64(@red), green: F64(@green), blue: F64(@blue) }
+}
+
 // Returns each lamp's levels at one part of the way around, summed over the turns. Most turns show
 // one of just a few slots there, so the slots are counted first.
-fn levels_passing(hardware: Rig, slots: [List<Levels>], turns: [Turn], part: F64) -> List<Glow> {
+fn levels_passing(hardware: Rig, slots: [List<Levels>], turns: [Turn], part: F64) -> List<Tally> {
   var showings = Map<Int, Int>()
   for turn in turns {
     if turn.slot_at(part) is some(slot) { showings.increment(slot) }
   }
 
-  var sums = List.filled(hardware.lamps.size, Glow {})
+  var sums = List.filled(hardware.lamps.size, Tally {})
   for slot, count in showings {
     for lamp, levels in slots[slot] {
-      glow = Glow { red: F32(levels.red), green: F32(levels.green), blue: F32(levels.blue) }
-      sums[lamp].add(glow, F32(count))
+      edit sum = sums[lamp]
+      sum.red += F32(levels.red) * F32(count)
+      sum.green += F32(levels.green) * F32(count)
+      sum.blue += F32(levels.blue) * F32(count)
     }
   }
 
@@ -79,10 +90,10 @@ pub fn Trail.average(self, from: F64, to: F64) -> Glow {
   (first, last) = (from * F64(bins), to * F64(bins))
   var sum = @total_within_turn(last - to.floor() * F64(bins))
   sum.add(@total_within_turn(first - from.floor() * F64(bins)), -1.0)
-  sum.add(@totals[bins], F32(to.floor() - from.floor()))
+  sum.add(@totals[bins], to.floor() - from.floor())
 
   var average = Glow {}
-  average.add(sum, F32(1.0 / (last - first)))
+  average.add(sum, 1.0 / (last - first))
   average
 }
 
@@ -91,6 +102,6 @@ fn Trail.total_within_turn(self, position: F64) -> Glow {
   bin = position.to_int_clamped(0, @totals.size - 2)
   var inside = @totals[bin + 1], total = @totals[bin]
   inside.add(total, -1.0)
-  total.add(inside, F32(position - F64(bin)))
+  total.add(inside, position - F64(bin))
   total
 }

@@ -14,7 +14,7 @@ fn expose(rig_lines: Str, picture_text: Str, timings: Str) -> List<Trail> {
 
 // The percentage of full red between two angles in degrees.
 fn Trail.percent(self, from: Int, to: Int) -> Int {
-  (100.0 * F64(@average(F64(from) / 360.0, F64(to) / 360.0).red)).round().to_int() else panic("NaN")
+  (100.0 * @average(F64(from) / 360.0, F64(to) / 360.0).red).round().to_int() else panic("NaN")
 }
 
 const top_right = "polygon 0 0 0 50 50 50 50 0"
@@ -71,7 +71,7 @@ test "the light in one part of a ring doesn't depend on the rest of it" (
   (alone, beside) = (left_half, "color {right}0000\ncircle 0 0 50\n{left_half}")
   seen = [alone, beside].map(picture_text => {
     trail = expose("slots {slots}\narm 0 20", picture_text, "40000 40000")[0]
-    F64(trail.average(F64(180 + from) / 360.0, F64(181 + from) / 360.0).red)
+    trail.average(F64(180 + from) / 360.0, F64(181 + from) / 360.0).red
   })
 
   // The smallest step that a preview can show is 3e-4.

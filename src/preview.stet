@@ -85,13 +85,13 @@ fn glow_at(bands: [Edges], trails: [Trail], x: F64, y: F64, pixel_width: F64) ->
     band = bands[index]
     if band.inner >= outer { break }
     part = (min(band.outer, outer) - max(band.inner, inner)) / (outer - inner)
-    glow.add(trails[index].average(angle - half_spread, angle + half_spread), F32(part))
+    glow.add(trails[index].average(angle - half_spread, angle + half_spread), part)
   }
 
-  if outer > rim { glow.add(backdrop, F32((outer - rim) / (outer - inner))) }
+  if outer > rim { glow.add(backdrop, (outer - rim) / (outer - inner)) }
   glow
 }
 
 fn to_pixel(glow: Glow) -> [u8; 3] {
-  [color.to_srgb(F64(glow.red)), color.to_srgb(F64(glow.green)), color.to_srgb(F64(glow.blue))]
+  [color.to_srgb(glow.red), color.to_srgb(glow.green), color.to_srgb(glow.blue)]
 }
