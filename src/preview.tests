@@ -76,3 +76,14 @@ test "a dark color is the same beside white as beside black, with many slots" {
   // These are in the top left quarter of the second frame.
   for at in 5..9 { expect image.rows[at][3 * (21 + at)] == 0x10 }
 }
+
+test "where two lamps overlap, there's a stripe with the light of both" {
+  rig_lines = "slots 1800\nspeed 600 3000\narm 0 10 20\narm 180 11.5"
+  image = preview_of(rig_lines, "color 808080\ncircle 0 0 50", "40000 40000", 2, 437)
+
+  // A pixel is a tenth of a millimeter. Each lamp alone gives 7/8 of the gray, which is 78 in hex,
+  // and from 10.5 to 11 mm they give twice that, which is a5. Dithering can add or take one.
+  for (tenths, expected) in [(98, 0x78), (107, 0xa5), (117, 0x78)] {
+    expect (Int(image.rows[218][3 * (437 + 218 + tenths)]) - expected).abs() <= 1
+  }
+}
