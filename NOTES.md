@@ -19,7 +19,7 @@ SPEC.md is a brief, so these were decided here.
 - A lamp sees only the circle that its center follows, so a shape that lies between two lamps' rings isn't shown.
 - A slot that a shape only partly covers gets that part of its light.
 - A lamp's brightness goes by the area that it alone has to light. Lamps at one radius share it, and so do lamps that overlap. The dark between lamps that don't touch isn't made up for.
-- Where lamps overlap, their light fades to about half over a lamp's width at the edge of the group, and uneven overlaps leave stripes. The preview draws each ring in a band of its own, and shows neither.
+- Where lamps overlap, their light fades out over a lamp's width at the edge of the group, and falls to about 0.4 at the hub. If their pitch doesn't divide their width, they leave stripes, one up to twice as bright as the next. The preview shows all of that, except that nothing in it is brighter than white.
 - Light that falls between two levels is dithered around the ring, so a dim color with few bits is lit in only some slots. Light is kept in 32,768ths of full, so a very dim color close to the hub can round to dark.
 - With an odd number of slots, opposite arms are half a slot out of step, so their edges are shaded differently.
 - A polygon that crosses itself fills all that it winds around.

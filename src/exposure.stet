@@ -5,6 +5,7 @@
 // would.
 import parallel
 import ./arcs { full_turn }
+import ./bands { per_micrometer }
 import ./motor { Turn }
 import ./power { Levels }
 import ./rig { Rig }
@@ -19,9 +20,15 @@ pub inline fn Glow.add(edit self, other: Glow, weight: F64) {
   @blue += other.blue * weight
 }
 
-// One ring's light. `totals[n]` is the sum of its first n bins, clockwise from the top. A pixel is
-// the small difference between two large totals, so an F32 would be too coarse for them.
-pub type Trail { totals: List<Glow> }
+// One ring's light, spread over all that its lamps sweep. That's more than the ring's band where
+// lamps overlap, and the stripes that they leave have to show. Lengths are in nanometers.
+pub type Trail {
+  pub readonly inner: F64,
+  pub readonly outer: F64,
+  // `totals[n]` is the sum of the first n bins, clockwise from the top. A pixel is the small
+  // difference between two large totals, so an F32 would be too coarse for them.
+  totals: List<Glow>,
+}
 
 // Returns a trail for each ring. Every turn counts equally, since a lamp's average light over a
 // turn doesn't depend on the speed.
@@ -39,8 +46,11 @@ pub fn trails(
   })
 
   white = F64(turns.size * hardware.top_level()) / rings.largest_area_per_lamp(lamp_rings)
+  reach = F64(hardware.lamp_width * per_micrometer) / 2.0
   parallel.map(lamp_rings, ring => {
-    weight = 1.0 / (white * ring.area())
+    radius = F64(ring.radius * per_micrometer)
+    (inner, outer) = (max(radius - reach, 0.0), radius + reach)
+    weight = 1.0 / (white * (outer - inner) * (outer + inner))
     var totals = List.filled(bins + 1, Glow {})
     for lamp in ring.lamps {
       start = (hardware.lamps[lamp].angle * bins + full_turn / 2) / full_turn
@@ -51,7 +61,7 @@ pub fn trails(
     }
 
     for at in 1..totals.size { totals[at].add(totals[at - 1], 1.0) }
-    Trail { totals }
+    Trail { inner, outer, totals }
   })
 }
 

@@ -28,11 +28,12 @@ test "any arm paints the picture upright, at any steady speed and either way aro
   expect trail.percent(-30, 10) == 25 and trail.percent(350, 370) == 50
 }
 
-test "white is equally bright from the hub to the rim" {
+test "white is equally bright from the hub to the rim, and rings that overlap share it" {
   lamps = "arm 0 0 2 4 10 11 30\narm 180 4 10.5 31"
-  for trail in expose("slots 360\n{lamps}", "circle 0 0 50", "40000 40000") {
-    expect trail.percent(0, 360) == 100
-  }
+  seen = expose("slots 360\n{lamps}", "circle 0 0 50", "40000 40000")
+
+  // The ring at 10 mm has the light for a band from 9.25 to 10.25, and spreads it from 9 to 11.
+  expect seen.map(trail => trail.percent(0, 360)) == [100, 100, 100, 49, 25, 51, 74, 76]
 }
 
 test "with one bit, the dimmed rings are still even" {

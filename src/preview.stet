@@ -40,7 +40,7 @@ pub fn draw(
     pixels = if frame < frames {
       shown = turns[frame * turns.size / frames..(frame + 1) * turns.size / frames]
       trails = exposure.trails(hardware, lamp_rings, slots, shown, bins_per_pixel * size)
-      draw_frame(lamp_rings, trails, size)
+      draw_frame(trails, size)
     } else {
       List.filled(size, List.filled(size, to_pixel(backdrop)).flat_map(pixel => pixel))
     }
@@ -52,18 +52,14 @@ pub fn draw(
   Image { width: columns * size, rows }
 }
 
-// A ring's band as floats, which every pixel needs. All lengths here are in nanometers.
-type Edges { inner: F64, outer: F64 }
-
-fn draw_frame(lamp_rings: [Ring], trails: [Trail], size: FrameSize) -> List<List<u8>> {
-  bands = lamp_rings.map(ring => Edges { inner: F64(ring.band.inner), outer: F64(ring.band.outer) })
-  pixel_width = 2.0 * margin * bands[bands.size - 1].outer / F64(size)
+fn draw_frame(trails: [Trail], size: FrameSize) -> List<List<u8>> {
+  pixel_width = 2.0 * margin * trails[trails.size - 1].outer / F64(size)
   parallel.filled_by(size, row => {
     y = (F64(size - 1) / 2.0 - F64(row)) * pixel_width
     var bytes = List<u8>()
     for column in 0..size {
       x = (F64(column) - F64(size - 1) / 2.0) * pixel_width
-      bytes.extend(to_pixel(glow_at(bands, trails, x, y, pixel_width)))
+      bytes.extend(to_pixel(glow_at(trails, x, y, pixel_width)))
     }
 
     bytes
@@ -72,20 +68,19 @@ fn draw_frame(lamp_rings: [Ring], trails: [Trail], size: FrameSize) -> List<List
 
 // Averages the light over a patch that's a pixel long each way, along the radius and around the
 // ring.
-fn glow_at(bands: [Edges], trails: [Trail], x: F64, y: F64, pixel_width: F64) -> Glow {
+fn glow_at(trails: [Trail], x: F64, y: F64, pixel_width: F64) -> Glow {
   radius = (x * x + y * y).sqrt()
   (inner, outer) = (max(radius - pixel_width / 2.0, 0.0), radius + pixel_width / 2.0)
-  rim = bands[bands.size - 1].outer
+  rim = trails[trails.size - 1].outer
   if inner >= rim { return backdrop }
 
   angle = x.atan2(y) / tau
   half_spread = min(pixel_width / (tau * radius), 1.0) / 2.0
   var glow = Glow {}
-  for index in bands.partition_point(band => band.outer <= inner)..bands.size {
-    band = bands[index]
-    if band.inner >= outer { break }
-    part = (min(band.outer, outer) - max(band.inner, inner)) / (outer - inner)
-    glow.add(trails[index].average(angle - half_spread, angle + half_spread), part)
+  for trail in trails[trails.partition_point(passed => passed.outer <= inner)..] {
+    if trail.inner >= outer { break }
+    part = (min(trail.outer, outer) - max(trail.inner, inner)) / (outer - inner)
+    glow.add(trail.average(angle - half_spread, angle + half_spread), part)
   }
 
   if outer > rim { glow.add(backdrop, (outer - rim) / (outer - inner)) }

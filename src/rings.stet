@@ -13,11 +13,11 @@ pub data Ring { radius: Micrometers, band: Band, lamps: List<Size>, share: Share
   where 1 <= lamps.size <= rig.max_lamps
 
 // The band's area in square nanometers, divided by pi.
-pub fn Ring.area(self) -> F64 {
+fn Ring.area(self) -> F64 {
   F64(@band.outer - @band.inner) * F64(@band.outer + @band.inner)
 }
 
-pub fn Ring.area_per_lamp(self) -> F64 { @area() / F64(@lamps.size) }
+fn Ring.area_per_lamp(self) -> F64 { @area() / F64(@lamps.size) }
 
 // Whether these positions are those of all the lamps at one radius.
 pub spec fn is_whole(lamps: [Lamp], positions: [Size]) -> Bool {
