@@ -52,10 +52,10 @@ test "a rig that can't work" {
     == "0: the setting 'current-limit' is missing"
   expect complaint(one_lamp + "\nidle-current 99.5") == "accepted"
   expect complaint(one_lamp + " 2\nidle-current 50")
-    == "0: the lamps draw 100 mA even when dark, which is over the limit"
+    == "7: the lamps draw 100 mA even when dark, which is over the limit"
   expect complaint(one_lamp.replace("600 1800", "7 7"))
-    == "0: the range of speeds is too narrow to measure in microseconds"
+    == "3: the range of speeds is too narrow to measure in microseconds"
   expect complaint(one_lamp.replace("slots 8", "slots 16667")) == "accepted"
   expect complaint(one_lamp.replace("slots 8", "slots 16668"))
-    == "0: at 1800 rpm, a slot would be under 2 microseconds"
+    == "1: at 1800 rpm, a slot would be under 2 microseconds"
 }
