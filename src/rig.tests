@@ -59,3 +59,27 @@ test "a rig that can't work" {
   expect complaint(one_lamp.replace("slots 8", "slots 16668"))
     == "1: at 1800 rpm, a slot would be under 2 microseconds"
 }
+
+test "with nothing missing, any mistake is reported at a line that causes it" (
+  ranks: [u8; 7],
+  number: u16,
+  step: u8,
+) {
+  // The lines of a good rig are shuffled, and one is given other numbers.
+  good = (required + "idle-current 1\narm 0 1 2").lines().map(line => "{line}")
+  lines = List.filled_by(good.size, at => at).sorted_by(at => ranks[at]).map(at => good[at])
+  changed = each(0..lines.size)
+  keyword = lines[changed].cut(' ').0
+  values = each("{number}", "{number} {number}", "{number} {Int(number) + step}")
+
+  _ = parse((lines[..changed] + ["{keyword} {values}"] + lines[changed + 1..]).join("\n")) catch e {
+    line = e.line else panic("there's no line for: {e.message}")
+
+    // A mistake between two settings may be reported at either.
+    pair = [keyword, lines[line - 1].cut(' ').0].sorted()
+    expect line == changed + 1
+      or pair == ["slots", "speed"]
+      or pair == ["current-limit", "idle-current"]
+    return
+  }
+}
