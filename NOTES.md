@@ -26,7 +26,7 @@ SPEC.md is a brief, so these were decided here.
 - The summary's tilt is rounded to the nearest tenth of a degree, and leaves out the width of a slot.
 - Both ends of the speed range are allowed.
 - After a spell in the dark, the table starts again from slot 0. If the motor is still speeding up, the picture leans for the few turns that it takes to learn the trend.
-- A rig is refused if its dark lamps alone are over the limit, if a slot would last under 2 microseconds at its top speed, or if no whole number of microseconds is an allowed turn.
+- A rig is refused if its dark lamps alone are over the limit, if a slot would last under 2 microseconds at its top speed, or if no whole number of microseconds is an allowed turn. Those are reported at the `idle-current`, `slots` and `speed` lines. Only something that was left out has no line.
 - A rig's numbers have at most three decimals, and none is rounded. Lengths go up to 100 m, currents to 1,000 A and speeds to 1,000,000 rpm.
 - In the preview, every turn counts equally, and dark turns dim their frame. That includes the first, which is always dark. White is the most that the rig could show evenly with no current limit.
 - A byte that isn't UTF-8 is a mistake on its line, even in a comment.

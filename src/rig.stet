@@ -64,17 +64,19 @@ type Draft {
   idle: Microamps? = none,
   limit: Microamps? = none,
   speeds: Speeds? = none,
+  lines: Map<Text, Int> = Map(),  // where each setting was given
 }
 
 pub fn parse(text: Str) -> Rig {
-  var draft = Draft {}, seen = Set<Text>()
+  var draft = Draft {}
   source.each_line(text, (edit line) => {
     keyword = line.word("a setting")
-    if keyword is not "arm" | "strip" and not seen.add(keyword) {
+    if keyword is not "arm" | "strip" and draft.lines.has(keyword) {
       fail line.mistake("'{keyword}' was already given")
     }
 
     draft.read_setting(keyword, edit line)
+    draft.lines[keyword] = line.number
   })
 
   draft.finish()
@@ -131,7 +133,7 @@ fn Draft.add_lamp(edit self, line: Line, position: Int, angle: Angle) {
 
 fn Draft.finish(self) -> Rig {
   if @lamps.is_empty() {
-    fail mistake("there are no lamps: add an 'arm' or a 'strip'")
+    fail Mistake { line: none, message: "there are no lamps: add an 'arm' or a 'strip'" }
   }
 
   slots = @slots else fail missing("slots")
@@ -145,16 +147,20 @@ fn Draft.finish(self) -> Rig {
 
   if @lamps.size * supply.idle > supply.limit {
     dark = source.show_thousandths(@lamps.size * supply.idle)
-    fail mistake("the lamps draw {dark} mA even when dark, which is over the limit")
+    fail @mistake_in(
+      "idle-current",
+      "the lamps draw {dark} mA even when dark, which is over the limit",
+    )
   }
 
   if speeds.shortest_turn() > speeds.longest_turn() {
-    fail mistake("the range of speeds is too narrow to measure in microseconds")
+    fail @mistake_in("speed", "the range of speeds is too narrow to measure in microseconds")
   }
 
   if slots * min_slot_microseconds > speeds.shortest_turn() {
-    fail mistake(
-      "at {speeds.fastest} rpm, a slot would be under {min_slot_microseconds} microseconds"
+    fail @mistake_in(
+      "slots",
+      "at {speeds.fastest} rpm, a slot would be under {min_slot_microseconds} microseconds",
     )
   }
 
@@ -162,5 +168,11 @@ fn Draft.finish(self) -> Rig {
   Rig { lamps: @lamps, lamp_width, slots, bits: @bits else 8, direction, supply, speeds }
 }
 
-fn mistake(message: Str) -> Mistake { Mistake { line: none, message } }
-fn missing(keyword: Str) -> Mistake { mistake("the setting '{keyword}' is missing") }
+fn Draft.mistake_in(self, keyword: Str, message: Str) -> Mistake {
+  line = @lines.get(keyword) else panic("a setting that's at fault was given")
+  Mistake { line, message }
+}
+
+fn missing(keyword: Str) -> Mistake {
+  Mistake { line: none, message: "the setting '{keyword}' is missing" }
+}

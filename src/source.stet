@@ -1,11 +1,11 @@
 // Reads the lines that all three input files are made of. A line is a list of words. A word in
 // double quotes may have spaces, with \" and \\ for those two characters, and # begins a comment.
 
-// What's wrong with a file, and on which line, unless it's about the whole file.
+// What's wrong with a file, and on which line, unless it's that something was left out.
 pub data Mistake { line: Int?, message: Text }
 
 // The words of one line that haven't been read yet.
-pub type Line { number: Int, words: List<Text>, next: Size = 0 }
+pub type Line { pub readonly number: Int, words: List<Text>, next: Size = 0 }
 
 type Thousandths = Decimal(3)
 
