@@ -40,3 +40,10 @@ test length_or_message {
   "1.0001" => "expected a length, from -0.5 to 9 with at most 3 decimals, but found '1.0001'"
   "nan"    => "expected a length, from -0.5 to 9 with at most 3 decimals, but found 'nan'"
 }
+
+test "a comment doesn't swallow the lines of a file that ends them with CR alone" {
+  expect words_of("# My picture\rcircle 0 0 100\r") fails Mistake {
+    line: some(1),
+    message: "a line has to end with LF or CR LF, and not CR alone",
+  }
+}
