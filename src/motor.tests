@@ -48,3 +48,31 @@ test "however a motor wanders, the tilt is at most about twice a turn's change" 
   limit = 360.0 * 2.1 * F64(largest) / F64(times.min() else 1)
   for turn in turns_of(times)[1..] { expect turn.tilt() is some(degrees) and degrees <= limit }
 }
+
+table Ending | characters: Str {
+  unix       | "\n"
+  windows    | "\r\n"
+  old_mac    | "\r"
+  doubled    | "\r\r\n"
+}
+
+test "however its lines end, a file is read in full or refused" (
+  lines: List<(TurnTime?, Bool, Ending)>,
+) {
+  var text = "1\n", times: List<TurnTime> = [1]
+  for (time, has_comment, ending) in lines {
+    if time is some(number) {
+      text.add("{number} ")
+      times.push(number)
+    }
+
+    text.add("{if has_comment { "# a note" } else { "" }}{ending.characters}")
+  }
+
+  found = parse(text) catch _ {
+    expect lines.any(line => line.2 is :old_mac | :doubled)
+    return
+  }
+
+  expect found == times
+}
