@@ -29,5 +29,5 @@ SPEC.md is a brief, so these were decided here.
 - A rig is refused if its dark lamps alone are over the limit, if a slot would last under 2 microseconds at its top speed, or if no whole number of microseconds is an allowed turn. Those are reported at the `idle-current`, `slots` and `speed` lines. Only something that was left out has no line.
 - A rig's numbers have at most three decimals, and none is rounded. Lengths go up to 100 m, currents to 1,000 A and speeds to 1,000,000 rpm.
 - In the preview, every turn counts equally, and dark turns dim their frame. That includes the first, which is always dark. White is the most that the rig could show evenly with no current limit.
-- A byte that isn't UTF-8 is a mistake on its line, even in a comment.
+- A byte that isn't UTF-8 is a mistake on its line, even in a comment. So is a CR in the middle of a comment, since lines end with LF or CR LF.
 - Nothing is written if an input has a mistake, or if an output is one of the inputs. Each output is replaced whole. The table is written first, and stays if the preview then can't be written.

@@ -42,6 +42,11 @@ fn split(content: Str, number: Int) -> List<Text> {
     at = content.skip(at, blanks)
   }
 
+  // An editor may show what follows a CR as a line of its own, so a comment mustn't hide it.
+  if content[at..].trim_end().has('\r') {
+    fail Mistake { line: number, message: "a line has to end with LF or CR LF, and not CR alone" }
+  }
+
   words
 }
 
