@@ -130,28 +130,35 @@ fn run(options: Options) {
   refuse_to_overwrite(options.preview_file, [options.table_file])
   save(options.preview_file, png.encode(view.width, view.rows))
 
-  print_table_summary(hardware, dimmed, packed.size)
-  print_motor_summary(turns)
+  print(table_summary(hardware, dimmed, packed.size) + motor_summary(turns))
 }
 
-fn print_table_summary(hardware: Rig, dimmed: Dimmed, table_size: Int) {
+fn print(summary: Str) {
+  io.write_stdout(summary) catch e {
+    fail Failure { exit_code: cannot_write, message: e.unquoted() }
+  }
+}
+
+fn table_summary(hardware: Rig, dimmed: Dimmed, table_size: Int) -> Text {
   slots = hardware.slots.with_noun("slot", "slots")
   lamps = hardware.lamps.size.with_noun("lamp", "lamps")
-  Console.print("table:   {slots} of {lamps}, in {table_size.with_commas()} bytes")
-
   peak = source.show_thousandths(power.peak_microamps(hardware, dimmed.slots))
   limit = source.show_thousandths(hardware.supply.limit)
   percent = 100 * Int(dimmed.gain) / Int(power.full_gain(hardware))
-  Console.print("current: at most {peak} of {limit} mA, at {percent}% brightness")
+  """
+    table:   {slots} of {lamps}, in {table_size.with_commas()} bytes
+    current: at most {peak} of {limit} mA, at {percent}% brightness
+
+    """
 }
 
-fn print_motor_summary(turns: [Turn]) {
+fn motor_summary(turns: [Turn]) -> Text {
   tilts = turns.filter_map(turn => turn.tilt())
   lit = "lit in {tilts.size.with_commas()} of {turns.size.with_noun("turn", "turns")}"
   if tilts.max_by(tilt => tilt) is some(worst) {
-    Console.print("motor:   {lit}, and within {worst.to_fixed(1)} degrees of upright")
+    "motor:   {lit}, and within {worst.to_fixed(1)} degrees of upright\n"
   } else {
-    Console.print("motor:   {lit}, since no turn follows one at an allowed speed")
+    "motor:   {lit}, since no turn follows one at an allowed speed\n"
   }
 }
 
