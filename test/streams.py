@@ -1,6 +1,7 @@
 #!/usr/bin/env python3
-# Tries standard output when it fails.
+# Tries standard output when it fails, and when an output is sent there.
 import os, subprocess
+from pathlib import Path
 from outputs import run
 
 rig = "slots 4\nspeed 1 9\nlamp-width 1\nchannel-current 1\ncurrent-limit 9\narm 0 1"
@@ -18,3 +19,5 @@ os.close(reader)
 for stdout in [open("/dev/full", "wb"), closed_pipe]:
     done = run_to(stdout)
     assert done.returncode == 3 and done.stderr.startswith(b"spinarm: "), done
+
+assert run_to(subprocess.PIPE, table="/dev/stdout").stdout == Path("out.slots").read_bytes()
