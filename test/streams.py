@@ -5,7 +5,7 @@ from pathlib import Path
 from outputs import run
 
 rig = "slots 4\nspeed 1 9\nlamp-width 1\nchannel-current 1\ncurrent-limit 9\narm 0 1"
-run(rig, "circle 0 0 5", "9000000 9000000")
+summary = run(rig, "circle 0 0 5", "9000000 9000000").encode()
 
 
 def run_to(stdout, table="table", preview="preview"):
@@ -21,3 +21,18 @@ for stdout in [open("/dev/full", "wb"), closed_pipe]:
     assert done.returncode == 3 and done.stderr.startswith(b"spinarm: "), done
 
 assert run_to(subprocess.PIPE, table="/dev/stdout").stdout == Path("out.slots").read_bytes()
+
+# However an output shares standard output, it has just its own bytes, and the summary isn't lost.
+for output, plain_file in [("table", "out.slots"), ("preview", "out.png")]:
+    expected = Path(plain_file).read_bytes()
+    for name in ["/dev/stdout", "/dev/fd/1"]:
+        done = run_to(subprocess.PIPE, **{output: name})
+        assert (done.returncode, done.stdout, done.stderr) == (0, expected, summary), (output, name)
+    for name in ["/dev/stdout", "/dev/fd/1", "redirected"]:
+        done = run_to(open("redirected", "wb"), **{output: name})
+        written = Path("redirected").read_bytes()
+        assert (done.returncode, written, done.stderr) == (0, expected, summary), (output, name)
+
+# Otherwise the summary is on standard output, even if that's a file, or everything is discarded.
+assert run_to(open("redirected", "wb")).stderr == b"" and Path("redirected").read_bytes() == summary
+assert run_to(subprocess.DEVNULL, preview="/dev/null").stderr == b""
