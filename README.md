@@ -13,7 +13,7 @@ That prints:
 
 The preview is one long exposure of all the turns, or with `--frames N`, a grid of N exposures in order. The demo's six show the motor too slow, speeding up, wandering, in gusts, steady, and running away. `--size N` sets a frame's width, which is otherwise 640 pixels.
 
-It exits with 1 for a mistake in a file, 2 for a wrong option or a file that can't be read, and 3 if an output can't be written.
+It exits with 1 for a mistake in a file, 2 for a wrong option or a file that can't be read, and 3 if an output or the summary can't be written. If an output is standard output, as with `--table /dev/stdout`, the summary goes to standard error.
 
 ## The three inputs
 Each is plain text, and `#` begins a comment. Lengths are in mm from the hub, with x to the viewer's right and y up. Angles are in degrees, clockwise from straight up.

@@ -55,17 +55,24 @@ fn load<T: Owned>(file: cli.File, parse: fn(Str) -> T fails Mistake) -> T {
   }
 }
 
+fn is_same_file(one: Path, other: Path) -> Bool {
+  io.is_same_file(one, other) catch e {
+    fail Failure { exit_code: cannot_start, message: e.unquoted() }
+  }
+}
+
+// Whether what's printed would end up in this output.
+fn is_standard_output(output: cli.File) -> Bool {
+  is_same_file(output.path(), "/dev/stdout") and not is_same_file(output.path(), "/dev/null")
+}
+
 fn refuse_to_overwrite(output: cli.File, others: [cli.File]) {
   claim if succeeds {
     every other in others { io.is_same_file(output.path(), other.path()) returned false }
   }
 
   for other in others {
-    is_same = io.is_same_file(output.path(), other.path()) catch e {
-      fail Failure { exit_code: cannot_start, message: e.unquoted() }
-    }
-
-    if is_same {
+    if is_same_file(output.path(), other.path()) {
       message = "writing {output.path()} would overwrite {other.path()}"
       fail Failure { exit_code: cannot_start, message }
     }
@@ -119,6 +126,8 @@ fn run(options: Options) {
   refuse_to_overwrite(options.table_file, inputs)
   refuse_to_overwrite(options.preview_file, inputs)
   refuse_to_overwrite(options.preview_file, [options.table_file])
+  is_stdout_taken =
+    is_standard_output(options.table_file) or is_standard_output(options.preview_file)
 
   lamp_rings = rings.of(hardware)
   dimmed = power.dim(hardware, raster.render(hardware, lamp_rings, image))
@@ -130,7 +139,8 @@ fn run(options: Options) {
   refuse_to_overwrite(options.preview_file, [options.table_file])
   save(options.preview_file, png.encode(view.width, view.rows))
 
-  print(table_summary(hardware, dimmed, packed.size) + motor_summary(turns))
+  summary = table_summary(hardware, dimmed, packed.size) + motor_summary(turns)
+  if is_stdout_taken { io.print_error(summary.trim_end()) } else { print(summary) }
 }
 
 fn print(summary: Str) {
