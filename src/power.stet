@@ -13,7 +13,12 @@ pub type Gain = u16 where it <= 255 * 256
 
 pub data Dimmed { gain: Gain, slots: List<List<Levels>> }
 
-pub fn full_gain(hardware: Rig) -> Gain { Gain(hardware.top_level() * 256) }
+pub fn full_gain(hardware: Rig) -> Gain {
+  // Full light gets the highest level that the bits can hold.
+  claim result == ((1 << hardware.bits) - 1) * 256
+
+  Gain(hardware.top_level() * 256)
+}
 
 // A slot's current is every lamp's idle current, plus a part of the channel current for each level.
 // Both sides are multiplied by the top level, so that nothing is rounded.
@@ -35,6 +40,17 @@ pub spec fn fits_bits(hardware: Rig, slot: [Levels]) -> Bool {
   }
 }
 
+// A level is less than one level from being in proportion to its light.
+spec fn is_in_proportion(level: Int, light: Int, gain: Int) -> Bool {
+  (level * 256 * full_light - light * gain).abs() < 256 * full_light
+}
+
+spec fn shows(lamp: Levels, cell: Cell, gain: Gain) -> Bool {
+  is_in_proportion(lamp.red, cell.color.red, gain)
+    and is_in_proportion(lamp.green, cell.color.green, gain)
+    and is_in_proportion(lamp.blue, cell.color.blue, gain)
+}
+
 pub fn dim(hardware: Rig, slots: [List<Cell>]) -> Dimmed {
   claim every slot in result.slots { is_within_limit(hardware, slot) }
   claim every slot in result.slots { fits_bits(hardware, slot) }
@@ -45,6 +61,10 @@ pub fn dim(hardware: Rig, slots: [List<Cell>]) -> Dimmed {
   // Every slot is the picture's, at one gain, and any more gain would put some slot over the limit.
   claim result.slots.size == slots.size
   claim every at, cells in slots { result.slots[at] == slot_levels(cells, result.gain) }
+  claim every at, cells in slots {
+    every lamp, cell in cells { shows(result.slots[at][lamp], cell, result.gain) }
+  }
+
   claim result.gain <= full_gain(hardware)
   claim if result.gain < full_gain(hardware) {
     any cells in slots {
@@ -127,9 +147,7 @@ fn level(light: Light, threshold: Threshold, gain: Gain) -> u8 {
   // Black is always dark, and no level is too large for the lamp's bits.
   claim if light == 0 or gain == 0 { result == 0 }
   claim Int(result) * 256 < Int(gain) + 256
-
-  // It's less than one level from being in proportion to the light.
-  claim (Int(result) * 256 * full_light - Int(light) * Int(gain)).abs() < 256 * full_light
+  claim is_in_proportion(result, light, gain)
 
   u8((u32(light) * u32(gain) + u32(threshold) * 256) / (256 * full_light))
 }
