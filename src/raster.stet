@@ -37,6 +37,25 @@ pub spec fn arms_match<T: Exact>(lamps: [Lamp], slots: [List<T>]) -> Bool {
   }
 }
 
+// Whether these cells show what a lamp of the rig passes on a ring, dimmed by the ring's share.
+pub spec fn is_painted(
+  cells: [Cell],
+  hardware: Rig,
+  lamp: Size,
+  ring: Ring,
+  index: Int,
+  image: Picture,
+) -> Bool {
+  lamp < hardware.lamps.size
+    and are_cells_of(
+      cells,
+      Sweep { start: hardware.lamps[lamp].angle, direction: hardware.direction },
+      image.runs(F64(ring.radius) / 1000.0),
+      ring.share,
+      Dither.new(hardware.slots, index),
+    )
+}
+
 // Returns a list for each slot, with a cell for each lamp.
 pub fn render(hardware: Rig, lamp_rings: [Ring], image: Picture) -> List<List<Cell>> {
   proved require every ring in lamp_rings { rings.is_whole(hardware.lamps, ring.lamps) }
@@ -44,6 +63,14 @@ pub fn render(hardware: Rig, lamp_rings: [Ring], image: Picture) -> List<List<Ce
   claim result.size == hardware.slots
   claim every slot in result { slot.size == hardware.lamps.size }
   claim arms_match(hardware.lamps, result)
+
+  // Each lamp's place in the wiring order has what that lamp paints on its own ring.
+  claim every lamp in 0..hardware.lamps.size {
+    any index, ring in lamp_rings {
+      ring.lamps.has(Size(lamp))
+        and is_painted(result.map(cells => cells[lamp]), hardware, Size(lamp), ring, index, image)
+    }
+  }
 
   by_ring = parallel.filled_by(lamp_rings.size, index => {
     ring_cells(hardware, lamp_rings[index], index, image)
@@ -55,6 +82,7 @@ pub fn render(hardware: Rig, lamp_rings: [Ring], image: Picture) -> List<List<Ce
 // Returns a list for each of the ring's lamps, with a cell for each slot.
 fn ring_cells(hardware: Rig, ring: Ring, index: Int, image: Picture) -> List<List<Cell>> {
   claim ring_matches(hardware.lamps, ring.lamps, result, hardware.slots)
+  claim every at, lamp in ring.lamps { is_painted(result[at], hardware, lamp, ring, index, image) }
 
   runs = image.runs(rig.millimeters(ring.radius))
   dither = Dither.new(hardware.slots, index)
@@ -94,6 +122,11 @@ fn in_wiring_order(
 
   claim lamps_match(hardware.lamps, result)
   claim every cells in result { cells.size <= hardware.slots }
+  claim every lamp, cells in result {
+    cells.is_empty() or any index, ring in lamp_rings {
+      any at, position in ring.lamps { position == lamp and cells == (old by_ring)[index][at] }
+    }
+  }
 
   var by_lamp = List.filled(hardware.lamps.size, List<Cell>())
   for index, sweeps in take by_ring { put_ring(edit by_lamp, lamp_rings[index].lamps, sweeps) }
@@ -121,6 +154,7 @@ fn by_slot(hardware: Rig, by_lamp: [List<Cell>]) -> List<List<Cell>> {
 
   claim result.size == hardware.slots
   claim arms_match(hardware.lamps, result)
+  claim every lamp, cells in by_lamp { result.map(slot => slot[lamp]) == cells }
 
   parallel.filled_by(hardware.slots, slot => by_lamp.map(cells => cells[slot]))
 }
