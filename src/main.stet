@@ -4,6 +4,7 @@ import io
 import system
 import ./drawing
 import ./motor { Turn }
+import ./picture { Picture }
 import ./png
 import ./power { Dimmed }
 import ./preview
@@ -102,6 +103,20 @@ fn run(options: Options) {
     if not save called {
       identical(file, options.table_file) and any load<Rig>(source, _) returned hardware {
         identical(source, options.rig_file) and slot_table.keeps_rules(hardware, bytes)
+      }
+    }
+  }
+
+  // Those bytes are the picture that was read, taken through each stage for that rig.
+  claim before save(_, bytes) {
+    if not save called {
+      any load<Rig>(rig_source, _) returned hardware {
+        any load<Picture>(picture_source, _) returned image {
+          identical(rig_source, options.rig_file)
+            and identical(picture_source, options.picture_file)
+            and slot_table.read_slots(bytes)
+              == power.dim(hardware, raster.render(hardware, rings.of(hardware), image)).slots
+        }
       }
     }
   }

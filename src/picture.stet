@@ -33,6 +33,16 @@ pub spec fn are_apart(runs: [Run]) -> Bool {
 // a shape from showing at the edges of one that covers it.
 pub fn Picture.runs(self, radius: F64) -> List<Run> {
   claim are_apart(result)
+  claim every at in 0..full_turn { is_seen(@pieces(radius), at, color_at(result, at)) }
+
+  uncovered(@pieces(radius))
+}
+
+// Returns the spans in which the shapes meet a ring, in the order that they start.
+fn Picture.pieces(self, radius: F64) -> List<Piece> {
+  claim every piece in result {
+    piece.layer < @layers.size and piece.color == @layers[piece.layer].color
+  }
 
   var pieces = List<Piece>()
   for index, layer in @layers {
@@ -42,7 +52,7 @@ pub fn Picture.runs(self, radius: F64) -> List<Run> {
   }
 
   pieces.sort_by_int(piece => piece.span.start)
-  uncovered(pieces)
+  pieces
 }
 
 spec fn color_at(runs: [Run], angle: Int) -> Color? {

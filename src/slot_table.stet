@@ -43,7 +43,7 @@ spec fn read_slot(file: [u8], offset: Int, lamps: Int, bits: Int) -> List<Levels
   range_list(0, lamps).map(lamp => read_lamp(file, 8 * offset + lamp * 3 * bits, bits))
 }
 
-spec fn read_slots(file: [u8]) -> List<List<Levels>> {
+pub spec fn read_slots(file: [u8]) -> List<List<Levels>> {
   (lamps, bits) = (lamp_count(file), color_bits(file))
   range_list(0, slot_count(file))
     .map(slot => read_slot(file, header_size + slot * slot_size(lamps, bits), lamps, bits))
