@@ -5,6 +5,11 @@ SPEC.md is a brief, so these were decided here.
 - **Should a slot that would draw too much be dimmed alone?** No. That would leave dark wedges, so the whole picture is dimmed until its heaviest slot fits.
 - **What is the "measured speed"?** The rig has one sensor that gives a pulse each turn, so it's the length of the last whole turn. A turn that has already outlasted the slowest allowed one counts as too slow, without waiting for its pulse. A turn that's too fast can't be known until it has ended, so that one turn is still lit.
 - **What happens at the starting angle when a pulse comes early or late?** The slots go on in order, and their pace changes to make up the difference over the next turn. Jumping back to slot 0 would straighten the picture sooner, but would skip or repeat slots.
+- **Should the controller learn the motor's trend while it's dark?** It doesn't, so a motor that comes into range while gaining 3% a turn leans by about 12 degrees for its first few lit turns. Using the dark turns would remove most of that, but would guess worse just after a stall.
+- **How even must overlapping lamps look?** Each lamp is dimmed by its share of the area, which is right on average. Lamps that are 5 mm wide and 3.5 mm apart still leave stripes of 0.7 and 1.4 times, which no levels could remove. The dim hub and rim of a crowd could be partly made up for, but a brighter rim would cost brightness everywhere else.
+- **Should a shape that lies between two lamps' centers be shown?** It isn't, and there's no warning. With lamps 10 mm apart, a dot that's 9.8 mm wide can vanish. Cutting each band at several radii would show it dimly, and would soften every edge.
+- **Should the preview weigh turns by their length?** It doesn't, so a stall of 10 s among 200 short turns hardly dims it, though that's half of the time. Weighing by time would match a camera, and would let one stall hide the picture.
+- **Should a limit that leaves every lamp dark be refused?** It isn't. With one bit, a limit below one white lamp gives a white picture a dark table, and only the summary's current says so.
 
 ## Rules that must always hold
 1. No slot draws more than the current limit.

@@ -41,7 +41,7 @@ Each is plain text, and `#` begins a comment. Lengths are in mm from the hub, wi
 | `circle X Y RADIUS` | A filled circle |
 | `polygon X Y X Y X Y...` | A filled polygon |
 | `line PEN X Y X Y...` | A path drawn with a round pen that's PEN wide |
-| `text PEN X Y HEIGHT "WORDS"` | Printable ASCII, centered on X Y, with capitals HEIGHT tall. Write `\"` and `\\` for those two |
+| `text PEN X Y HEIGHT "WORDS"` | Printable ASCII, centered on X Y, with capitals HEIGHT tall plus the pen's width. Write `\"` and `\\` for those two |
 
 **The timings** are the length of each turn in microseconds, with spaces or new lines between them. They only affect the preview and the last line of the summary.
 
@@ -52,19 +52,19 @@ The preview assumes firmware that works as src/controller.stet does. At each pul
 
 ## What's proved
 The proofs start from the rig and the picture as they were read. Reading the three files is only tested.
-- **The table.** The bytes that are saved as the table read back, by the layout in src/slot_table.stet, as exactly the levels that were worked out.
+- **The table.** The bytes that are saved as the table read back, by the layout in src/slot_table.stet, as exactly the levels that were worked out from that rig and that picture.
 - **Current.** No slot in those bytes draws more than the limit, and the picture is dimmed no further than that needs. The peak that's worked out for the summary is at least what any slot draws.
 - **Speed.** The controller shows a slot exactly when the last turn's speed was allowed and this turn isn't already too slow. A turn is between the header's shortest and longest exactly when its speed is allowed.
-- **The starting angle.** Given the arcs in which the shapes meet a ring, each angle gets the top shape's color once, with no gap or overlap. A lamp's finished slot has the light of just the stretch that it passes then, at any lamp angle and either way around, and never more than one slot's worth. While the lamps are lit, the controller only ever stays on its slot or moves to the next, and a pulse doesn't change the slot. Finding the arcs, and putting each lamp's slots at its own place in the wiring order, are only tested.
+- **The starting angle.** Given the arcs in which the shapes meet a ring, each angle gets the top shape's color once, with no gap or overlap. A lamp's finished slot, at its own place in the wiring order, has the light of just the stretch of its ring that it passes then, at any lamp angle and either way around, and never more than one slot's worth. While the lamps are lit, the controller only ever stays on its slot or moves to the next, and a pulse doesn't change the slot. Finding the arcs, and that no shape is left out, are only tested.
 - **Opposite arms.** With an even number of slots, two lamps at one radius on opposite arms have the same levels in the saved table, half a turn apart. With an odd number their slots don't line up, but each still shows just the stretch that it passes.
 - **Upright.** Whatever came before, after three turns at one allowed speed, the next such turn has every slot in its place. In any turn, the slot that's showing is never further from the arm than that turn's tilt plus one slot. That the tilt isn't overstated, that the summary prints the worst one, and how small it stays while the speed changes are only tested.
-- **Even brightness.** Each ring's lamps are dimmed to give the same light for the area of its band. Bands never overlap, lie within their lamps' reach, and are at least as wide as what those lamps alone light. So a ring that overlaps no other has exactly the band that it sweeps. A level is less than one level from being in proportion to its light. That dithering averages this out is only tested. So is how even overlapping lamps look: in the layouts tried, what a lamp sweeps is 0.4 to 1.3 times as bright as it should be, and the middle of a strip whose pitch divides the lamps' width is even.
+- **Even brightness.** Each ring's lamps are dimmed to give the same light for the area of its band. Bands never overlap, lie within their lamps' reach, and are at least as wide as what those lamps alone light. So a ring that overlaps no other has exactly the band that it sweeps. Each color's level is less than one level from being in proportion to its light. That dithering averages this out is only tested. So is how even overlapping lamps look: in the layouts tried, what a lamp sweeps is on average 0.4 to 1.3 times as bright as it should be, and the middle of a strip whose pitch divides the lamps' width is even. A stripe within it can be further off, which the preview shows.
 - **Your files.** Nothing is saved until all three inputs have been read without a mistake, or to a file that hasn't first been found to be none of them. The messages and their line numbers, that the preview doesn't replace the table, and that a failing disk leaves each output whole are only tested.
 
 ## What's only tested
-Besides what's named above, the geometry is compared with plain point-by-point versions, and brightness with a model that knows nothing of the bands. The lettering, the colors and the preview are tested too. Scripts in test/ read the built program's table and PNG back with a separate reader, and check drawn rigs' tables against the numbers in their rig files.
+Besides what's named above, the geometry is compared with plain point-by-point versions, and brightness with a model that knows nothing of the bands. The lettering, the colors and the preview are tested too. Scripts in test/ read the built program's table and PNG back with a separate reader, check drawn rigs' tables against the numbers in their rig files, and check their previews against their tables.
 
 Indexes, sums and ranges that aren't proved safe are checked at run time, and the proofs say nothing about a run that such a check stops. No real firmware has been tried.
 
 ## Size and speed
-A table holds up to 65,535 slots and 65,535 lamps, as memory allows: a run takes about 45 bytes for each lamp in each slot, counting at least four slots for each pixel of `--size`. On four cores, 144 lamps in 1,024 slots take 0.02 s. 1,024 lamps in 8,192 slots take 0.2 s, or 0.6 s with 100,000 shapes.
+A table holds up to 65,535 slots and 65,535 lamps, as memory allows: a run takes about 45 bytes for each lamp in each slot, counting at least four slots for each pixel of `--size`. The preview takes about 6 more for each pixel of all its frames, and is slower the more lamps overlap. On four cores, 144 lamps in 1,024 slots take 0.02 s. 1,024 lamps in 8,192 slots take 0.2 s, or 0.6 s with 100,000 shapes.
