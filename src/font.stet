@@ -3,35 +3,54 @@ import ./shapes { Point }
 
 pub data NoGlyph { character: Char }
 
-// Glyphs are drawn on a grid that's 0 to 4 across, with tails at 0, the baseline at 2, the tops of
-// small letters at 6 and the tops of capitals at 8.
-const baseline = 2.0
-const capital_height = 6.0
+// Glyphs are drawn on a grid. The baseline is row 0, the tops of small letters are at 4 and those
+// of capitals at 6, and tails hang below.
+pub const capital_height = 6
+const tail_depth = 2
+
+pub type Column = Int where 0 <= it <= 4
+pub type Row = Int where -tail_depth <= it <= capital_height
+pub data GridPoint { column: Column, row: Row }
+
+// The pen is drawn through each path's points, and a path of one point is a dot.
+pub type Glyph { pub readonly width: Column, pub readonly paths: List<List<GridPoint>> }
 
 // This many steps of the grid are left dark between glyphs, however wide the pen is.
 const spacing = 1.0
 
+pub fn Glyph.of(character: Char) -> Glyph {
+  strokes = glyph(character) else fail NoGlyph { character }
+  var width: Column = if character == ' ' { 2 } else { 0 }
+  var drawn = List<List<GridPoint>>()
+  for stroke in strokes.words() {
+    var path = List<GridPoint>()
+    for at in 0..stroke.size by 2 {
+      point = GridPoint { column: stroke[at] - '0', row: Int(stroke[at + 1] - '0') - tail_depth }
+      width = max(width, point.column)
+      path.push(point)
+    }
+
+    drawn.push(path)
+  }
+
+  Glyph { width, paths: drawn }
+}
+
 // Returns the pen's paths for one line of text, with its capitals centered on a point.
 pub fn paths(text: Str, center: Point, height: F64, pen_width: F64) -> List<List<Point>> {
-  step = height / capital_height
-  bottom = center.y - height / 2.0 - baseline * step
+  step = height / F64(capital_height)
+  bottom = center.y - height / 2.0 - F64(tail_depth) * step
   gap = spacing * step + pen_width
   var drawn = List<List<Point>>(), left = 0.0
   for character in text.chars {
-    strokes = glyph(character) else fail NoGlyph { character }
-    var width = if character == ' ' { 2.0 } else { 0.0 }
-    for stroke in strokes.words() {
-      var path = List<Point>()
-      for at in 0..stroke.size by 2 {
-        (x, y) = (F64(stroke[at] - '0'), F64(stroke[at + 1] - '0'))
-        width = max(width, x)
-        path.push(Point { x: left + x * step, y: bottom + y * step })
-      }
-
-      drawn.push(path)
+    letter = Glyph.of(character)
+    for path in letter.paths {
+      drawn.push(path.map(point => {
+        Point { x: left + F64(point.column) * step, y: bottom + F64(point.row + tail_depth) * step }
+      }))
     }
 
-    left += width * step + gap
+    left += F64(letter.width) * step + gap
   }
 
   for edit path in drawn {
@@ -41,7 +60,8 @@ pub fn paths(text: Str, center: Point, height: F64, pen_width: F64) -> List<List
   drawn
 }
 
-// Each word is a stroke, and each pair of digits in it is the x and y of a point.
+// Each word is a path, and each pair of digits in it is a point: its column, and then its row
+// counted from the lowest.
 table glyph(character: Char) -> Str? {
   ' '  => ""
   '!'  => "0805 02"

@@ -22,3 +22,10 @@ test "every printable character has a glyph of its own, on the grid" {
 }
 
 expect paths("café", Point { x: 0.0, y: 0.0 }, 6.0, 1.0) fails NoGlyph { character: 'é' }
+
+test "a glyph's rows count from the baseline, and it's as wide as its last column" {
+  letter = Glyph.of('j')
+  expect letter.paths.map(path => path.map(point => (point.column, point.row)))
+    == [[(2, 4), (2, -1), (1, -2), (0, -2)], [(2, 6)]]
+  expect "jL! ".char_list().map(character => Glyph.of(character).width) == [2, 4, 0, 2]
+}
