@@ -1,7 +1,7 @@
 import ./arcs { degree }
 
 // Each run on a ring: its start and length to the nearest degree, and its red light.
-fn runs_of(text: Str, radius: F64) -> List<(Int, Int, Int)> {
+fn runs_of(text: Str, radius: rig.Micrometers) -> List<(Int, Int, Int)> {
   parse(text).runs(radius).map(run => {
     (
       (run.arc.start + degree / 2) / degree,
@@ -12,15 +12,15 @@ fn runs_of(text: Str, radius: F64) -> List<(Int, Int, Int)> {
 }
 
 test runs_of {
-  "", 10.0                                       => []
-  `text 10 15 0 60 "|"`, 20.0                    => [(30, 120, 32_768)]
-  "circle 10 0 10", 10.0                         => [(30, 120, 32_768)]
-  "color 800000\npolygon 0 0 -20 0 0 -2e1", 10.0 => [(180, 90, 7073)]
-  "line 10 0 0 20 0", 10.0                       => [(60, 60, 32_768)]
+  "", 10_000                                       => []
+  `text 10 15 0 60 "|"`, 20_000                    => [(30, 120, 32_768)]
+  "circle 10 0 10", 10_000                         => [(30, 120, 32_768)]
+  "color 800000\npolygon 0 0 -20 0 0 -2e1", 10_000 => [(180, 90, 7073)]
+  "line 10 0 0 20 0", 10_000                       => [(60, 60, 32_768)]
 }
 
 test "black paints over what came before" {
-  expect runs_of("circle 0 0 20\ncolor 000000\ncircle 10 0 10", 10.0)
+  expect runs_of("circle 0 0 20\ncolor 000000\ncircle 10 0 10", 10_000)
     == [(0, 30, 32_768), (30, 120, 0), (150, 210, 32_768)]
 }
 
@@ -55,7 +55,7 @@ test "the largest and smallest numbers don't overflow" {
     line {size} {place} {size} 0 {place}
     polygon 0 0 {size} {place} {place} {size}
     """)
-  expect picture.runs(each(0.0, 0.001, 100_000.0)).sum(run => run.arc.length) <= arcs.full_turn
+  expect picture.runs(each(0, 1, 100_000_000)).sum(run => run.arc.length) <= arcs.full_turn
 }
 
 type Coordinate = Int where -12 <= it <= 12
@@ -64,7 +64,7 @@ type Circles = List<(Coordinate, Coordinate, Ink)> where it.size <= 12
 
 test "each point of a ring has the color of the last shape that covers it" (circles: Circles) {
   text = circles.map(((x, y, ink)) => "color {ink.name}\ncircle {x} {y} 9.5").join("\n")
-  runs = parse(text).runs(10.0)
+  runs = parse(text).runs(10_000)
   for step in 0..120 {
     angle = step * 3 * degree + 1000
     radians = (F64(angle) / F64(degree)).to_radians()

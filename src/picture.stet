@@ -1,13 +1,16 @@
 // A picture is a stack of colored shapes, each of which hides those below it.
 import ./arcs { Arc, Span, full_turn }
+import ./bent { Sketch }
 import ./color { Color }
+import ./rig { Micrometers }
 import ./shapes { Shape }
 
-// A lamp on the hub has no ring to cut, so it's given this one, in millimeters.
+// A lamp on the hub has no ring to cut a flat shape with, so it's given this one, in millimeters.
 const smallest_radius = 0.0001
 
 pub type Picture { layers: List<Layer> = [] }
-type Layer { shape: Shape, color: Color }
+type Layer { figure: Figure, color: Color }
+type Figure = flat(Shape) | bent(Sketch)
 
 // A stretch of a ring that has one color.
 pub data Run { arc: Arc, color: Color }
@@ -17,7 +20,11 @@ type Piece { span: Span, layer: Size, color: Color }
 pub fn Picture.new() -> Picture { Picture {} }
 
 pub fn Picture.add(edit self, take shape: Shape, color: Color) {
-  @layers.push(Layer { shape, color })
+  @layers.push(Layer { figure: :flat(shape), color })
+}
+
+pub fn Picture.add_bent(edit self, take sketch: Sketch, color: Color) {
+  @layers.push(Layer { figure: :bent(sketch), color })
 }
 
 pub spec fn Run.end(self) -> Int { @arc.start + @arc.length }
@@ -31,7 +38,7 @@ pub spec fn are_apart(runs: [Run]) -> Bool {
 
 // Returns what can be seen on a ring. Deciding what's hidden before anything is put in slots keeps
 // a shape from showing at the edges of one that covers it.
-pub fn Picture.runs(self, radius: F64) -> List<Run> {
+pub fn Picture.runs(self, radius: Micrometers) -> List<Run> {
   claim are_apart(result)
   claim every at in 0..full_turn { is_seen(@pieces(radius), at, color_at(result, at)) }
 
@@ -39,16 +46,22 @@ pub fn Picture.runs(self, radius: F64) -> List<Run> {
 }
 
 // Returns the spans in which the shapes meet a ring, in the order that they start.
-fn Picture.pieces(self, radius: F64) -> List<Piece> {
+fn Picture.pieces(self, radius: Micrometers) -> List<Piece> {
   claim every piece in result {
     piece.layer < @layers.size and piece.color == @layers[piece.layer].color
   }
 
+  flat_radius = max(rig.millimeters(radius), smallest_radius)
   var pieces = List<Piece>()
   for index, layer in @layers {
-    layer.shape.cut(max(radius, smallest_radius), span => {
-      pieces.push(Piece { span, layer: index, color: layer.color })
-    })
+    match layer.figure {
+      :flat(shape) => shape.cut(flat_radius, span => {
+        pieces.push(Piece { span, layer: index, color: layer.color })
+      })
+      :bent(sketch) => for span in sketch.spans(radius) {
+        pieces.push(Piece { span, layer: index, color: layer.color })
+      }
+    }
   }
 
   pieces.sort_by_int(piece => piece.span.start)

@@ -50,7 +50,7 @@ pub spec fn is_painted(
     and are_cells_of(
       cells,
       Sweep { start: hardware.lamps[lamp].angle, direction: hardware.direction },
-      image.runs(F64(ring.radius) / 1000.0),
+      image.runs(ring.radius),
       ring.share,
       Dither.new(hardware.slots, index),
     )
@@ -84,7 +84,7 @@ fn ring_cells(hardware: Rig, ring: Ring, index: Int, image: Picture) -> List<Lis
   claim ring_matches(hardware.lamps, ring.lamps, result, hardware.slots)
   claim every at, lamp in ring.lamps { is_painted(result[at], hardware, lamp, ring, index, image) }
 
-  runs = image.runs(rig.millimeters(ring.radius))
+  runs = image.runs(ring.radius)
   dither = Dither.new(hardware.slots, index)
   sweeps = ring.lamps.map(lamp => sweep_cells(runs, Sweep.of(hardware, lamp), ring.share, dither))
   prove every a, one in ring.lamps {
