@@ -12,7 +12,7 @@ pub const fewest_rings = capital_height + 1
 pub type Problem = reversed | too_few_rings(count: Int, inner: Micrometers, outer: Micrometers)
 
 // `inner` and `outer` are the positions, among the rings, of the two that capitals run between.
-pub type Rows { lamp_rings: [Ring], side: Side, inner: Size, outer: Size }
+pub type Rows { lamp_rings: [Ring], pub readonly side: Side, inner: Size, outer: Size }
   where inner + capital_height <= outer < lamp_rings.size
 
 // The rings go from the hub outward.
