@@ -2,9 +2,8 @@
 import cli
 import io
 import system
-import ./drawing
+import ./drawing { Drawing }
 import ./motor { Turn }
-import ./picture { Picture }
 import ./png
 import ./power { Dimmed }
 import ./preview
@@ -111,11 +110,14 @@ fn run(options: Options) {
   claim before save(_, bytes) {
     if not save called {
       any load<Rig>(rig_source, _) returned hardware {
-        any load<Picture>(picture_source, _) returned image {
+        any load<Drawing>(picture_source, _) returned drawn {
           identical(rig_source, options.rig_file)
             and identical(picture_source, options.picture_file)
             and slot_table.read_slots(bytes)
-              == power.dim(hardware, raster.render(hardware, rings.of(hardware), image)).slots
+              == power.dim(
+                hardware,
+                raster.render(hardware, rings.of(hardware), drawn.picture),
+              ).slots
         }
       }
     }
@@ -130,7 +132,8 @@ fn run(options: Options) {
   }
 
   hardware = load(options.rig_file, rig.parse)
-  image = load(options.picture_file, drawing.parse)
+  lamp_rings = rings.of(hardware)
+  drawn = load(options.picture_file, text => drawing.parse(text, lamp_rings, hardware.slots))
   turns = motor.simulate(hardware, load(options.timings_file, motor.parse))
   if options.frames > turns.size {
     message = "--frames can't be more than the number of turns, which is {turns.size}"
@@ -144,8 +147,7 @@ fn run(options: Options) {
   is_stdout_taken =
     is_standard_output(options.table_file) or is_standard_output(options.preview_file)
 
-  lamp_rings = rings.of(hardware)
-  dimmed = power.dim(hardware, raster.render(hardware, lamp_rings, image))
+  dimmed = power.dim(hardware, raster.render(hardware, lamp_rings, drawn.picture))
   packed = slot_table.encode(hardware, dimmed.slots)
   view = preview.draw(hardware, lamp_rings, dimmed.slots, turns, options.frames, options.size)
   save(options.table_file, packed)

@@ -6,7 +6,9 @@ fn rig_with(lines: Str) -> Rig {
 }
 
 fn dim_text(hardware: Rig, picture_text: Str) -> Dimmed {
-  dim(hardware, raster.render(hardware, rings.of(hardware), drawing.parse(picture_text)))
+  lamp_rings = rings.of(hardware)
+  image = drawing.parse(picture_text, lamp_rings, hardware.slots).picture
+  dim(hardware, raster.render(hardware, lamp_rings, image))
 }
 
 fn reds(dimmed: Dimmed, lamp: Int) -> List<Int> { dimmed.slots.map(slot => Int(slot[lamp].red)) }

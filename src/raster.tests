@@ -2,7 +2,9 @@ import ./drawing
 
 fn render_text(rig_lines: Str, picture_text: Str) -> List<List<Cell>> {
   hardware = rig.parse("lamp-width 2\nspeed 1 9\nchannel-current 1\ncurrent-limit 1\n{rig_lines}")
-  render(hardware, rings.of(hardware), drawing.parse(picture_text))
+  lamp_rings = rings.of(hardware)
+  image = drawing.parse(picture_text, lamp_rings, hardware.slots).picture
+  render(hardware, lamp_rings, image)
 }
 
 // One lamp's red light in each slot.

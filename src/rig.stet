@@ -118,7 +118,7 @@ fn Draft.read_setting(edit self, keyword: Str, edit line: Line) {
   }
 }
 
-fn read_angle(edit line: Line) -> Angle {
+pub fn read_angle(edit line: Line) -> Angle {
   arcs.normalize(line.thousandths("an angle in degrees", -360_000, 360_000) * (arcs.degree / 1000))
 }
 
