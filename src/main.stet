@@ -2,7 +2,8 @@
 import cli
 import io
 import system
-import ./drawing { Drawing }
+import ./arcs
+import ./drawing { Drawing, Placement }
 import ./motor { Turn }
 import ./png
 import ./power { Dimmed }
@@ -156,7 +157,9 @@ fn run(options: Options) {
   refuse_to_overwrite(options.preview_file, [options.table_file])
   save(options.preview_file, png.encode(view.width, view.rows))
 
-  summary = table_summary(hardware, dimmed, packed.size) + motor_summary(turns)
+  summary = table_summary(hardware, dimmed, packed.size)
+    + motor_summary(turns)
+    + drawn.words.map(words_summary).join("")
   if is_stdout_taken { io.print_error(summary.trim_end()) } else { print(summary) }
 }
 
@@ -187,6 +190,12 @@ fn motor_summary(turns: [Turn]) -> Text {
   } else {
     "motor:   {lit}, since no turn follows one at an allowed speed\n"
   }
+}
+
+fn words_summary(words: Placement) -> Text {
+  span = "from {source.show_thousandths(words.inner)} to {source.show_thousandths(words.outer)} mm"
+  tenths = (10 * words.extent + arcs.degree / 2) / arcs.degree
+  "words:   line {words.line} is on the rings {span}, and takes {tenths / 10}.{tenths % 10} degrees\n"
 }
 
 fn main() -> u8 {

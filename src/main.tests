@@ -187,3 +187,147 @@ test "a mistake on any line of any input is reported there, and nothing is writt
     expect read_file_bytes("out") is none and read_file_bytes("view") is none
   })
 }
+
+const nine_lamps = """
+  strip 0 70 7 9
+  lamp-width 5
+  slots 360
+  speed 900 1800
+  channel-current 20
+  current-limit 2000
+  """
+
+fn run_words(hardware: Str, words: Str) -> CommandResult {
+  write_file("rig", hardware)
+  write_file("picture", words)
+  write_file("timings", "50000 50000 50000 50000\n")
+  run_command(arguments)
+}
+
+test "words over and under the hub" with scenarios {
+  with_tool(() => {
+    words = """
+      over 4 0 360 84 126 "L"
+      under 4 180 360 84 126 "L"
+      """
+    summary = """
+      table:   360 slots of 9 lamps, in 9,740 bytes
+      current: at most 350.118 of 2000 mA, at 100% brightness
+      motor:   lit in 3 of 4 turns, and within 0.0 degrees of upright
+      words:   line 1 is on the rings from 84 to 126 mm, and takes 25.1 degrees
+      words:   line 2 is on the rings from 84 to 126 mm, and takes 25.1 degrees
+
+      """
+    expect run_words(nine_lamps, words) == CommandResult { stdout: summary }
+
+    // A slot is a degree, so each L lights the slots that 8.73 degrees to each side reach into.
+    slots = (read_file_bytes("out") else panic("there's no table"))[20..].chunks(27)
+      .map(slot => copy slot)
+    for slot, levels in slots {
+      for lamp in 0..9 {
+        is_over = lamp >= 2 and (351 <= slot <= 353 or (lamp == 2 and (slot > 353 or slot <= 8)))
+        is_under = lamp >= 2 and (186 <= slot <= 188 or (lamp == 8 and 171 <= slot < 186))
+        expect (levels[3 * lamp] > 0) == (is_over or is_under)
+      }
+    }
+  })
+}
+
+test "narrowed words on opposite arms, turning the other way" with scenarios {
+  with_tool(() => {
+    hardware = """
+      strip 0 20 16.7 12
+      strip 180 20 16.7 12
+      lamp-width 5
+      slots 360
+      turns counterclockwise
+      speed 900 1800
+      channel-current 20
+      idle-current 1
+      current-limit 150
+      """
+    words = """
+      # Both are narrowed, and the first fills the turn.
+      color ff8000
+      over 6 -30 360 100 500 "Happy Birthday "
+      color 00ffff
+      under 8 180 90.5 0 120 "JO"
+      """
+    summary = """
+      table:   360 slots of 24 lamps, in 25,940 bytes
+      current: at most 149.961 of 150 mA, at 52% brightness
+      motor:   lit in 3 of 4 turns, and within 0.0 degrees of upright
+      words:   line 3 is on the rings from 103.5 to 203.7 mm, and takes 360.0 degrees
+      words:   line 5 is on the rings from 20 to 120.2 mm, and takes 90.5 degrees
+
+      """
+    expect run_words(hardware, words) == CommandResult { stdout: summary }
+  })
+}
+
+test "words with tails, on the rings of two arms and across the starting angle" with scenarios {
+  with_tool(() => {
+    hardware = """
+      strip 0 50 10 8
+      strip 180 55 10 8
+      lamp-width 5
+      slots 720
+      speed 900 1800
+      channel-current 20
+      current-limit 2000
+      """
+    words = """
+      over 3 350 180 67.5 112.5 "Egg"
+      """
+    summary = """
+      table:   720 slots of 16 lamps, in 34,580 bytes
+      current: at most 228.236 of 2000 mA, at 100% brightness
+      motor:   lit in 3 of 4 turns, and within 0.0 degrees of upright
+      words:   line 1 is on the rings from 70 to 115 mm, and takes 89.2 degrees
+
+      """
+    expect run_words(hardware, words) == CommandResult { stdout: summary }
+  })
+}
+
+test "hidden words are still in the summary" with scenarios {
+  with_tool(() => {
+    words = """
+      over 4 90 120 70 112 "HI"
+      color 000000
+      circle 0 0 200
+      """
+    summary = """
+      table:   360 slots of 9 lamps, in 9,740 bytes
+      current: at most 0 of 2000 mA, at 100% brightness
+      motor:   lit in 3 of 4 turns, and within 0.0 degrees of upright
+      words:   line 1 is on the rings from 70 to 112 mm, and takes 49.1 degrees
+
+      """
+    expect run_words(nine_lamps, words) == CommandResult { stdout: summary }
+  })
+}
+
+test "half a tenth of a degree of room rounds up" with scenarios {
+  with_tool(() => {
+    (room, shown) =
+      each(("20.049", "20.0"), ("20.05", "20.1"), ("20.25", "20.3"), ("19.95", "20.0"))
+    expect run_words(nine_lamps, "over 4 0 {room} 84 126 L").stdout.ends_with(" {shown} degrees\n")
+  })
+}
+
+test "words that can't be set are a mistake on their line, and nothing is written" with scenarios {
+  with_tool(() => {
+    (words, line) = each(
+      ("circle 0 0 75\nover 4 0 360 87.5 126 \"HI\"\n", 2),
+      ("under 4 180 170 77 119 \"Q,\"\nunder 4 0 170 77 119 \"jog\"\n", 2),
+      ("over 4 0 80 84 126 \"HELLO WORLD\"\n", 1),
+      ("over 4 0 180 84 126 \"A\"\n\nunder 4 180 180 84 126 \"\"\n", 3),
+    )
+
+    result = run_words(nine_lamps, words)
+    expect result.exit_code == 1 and result.stdout == ""
+    expect result.stderr.starts_with("spinarm: picture:{line}: ")
+    expect read_file_bytes("out") is none and read_file_bytes("view") is none
+  })
+}
