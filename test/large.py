@@ -1,5 +1,6 @@
 #!/usr/bin/env python3
-# Runs the most slots and the most lamps that a table can hold, and a long picture and timings file.
+# Runs the most slots and the most lamps that a table can hold, a long picture and timings file,
+# and the longest bent words.
 import random
 from outputs import read_preview, read_table, run
 
@@ -32,3 +33,18 @@ def check(lamps, slots, shapes, turns):
 check(lamps=64, slots=65_535, shapes=30, turns=10)
 check(lamps=65_535, slots=16, shapes=30, turns=10)
 check(lamps=512, slots=2048, shapes=50_000, turns=20_000)
+
+
+def check_words(lamps, slots, pen, words, lines):
+    rig = f"strip 0 1000 {round(1500 / lamps, 3)} {lamps}\nlamp-width 0.01\nslots {slots}\nspeed 100 450\n"
+    rig += "channel-current 1\ncurrent-limit 1000000"
+    picture = f'under {pen} -360 360 0 100000 "{words}"\n' * lines
+    summary = run(rig, picture, "200000", "--size", "64").splitlines()
+    assert len(summary) == 3 + lines and summary[-1].startswith(f"words:   line {lines} is on")
+    assert all(map(any, list(zip(*read_table()[1]))[::3]))
+
+
+# An 8 has more strokes than any other glyph, and takes six columns.
+check_words(lamps=64, slots=65_535, pen=0.02, words="8" * 10_000, lines=1)
+check_words(lamps=65_535, slots=64, pen=20, words="8" * 10, lines=1)
+check_words(lamps=16, slots=65_535, pen=20, words="8", lines=20_000)

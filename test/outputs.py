@@ -8,7 +8,7 @@ def run(rig, picture, timings, *options):
             file.write(text)
     command = [os.environ["PROGRAM"], "rig", "picture", "timings"]
     command += ["--table", "out.slots", "--preview", "out.png", *options]
-    return subprocess.run(command, check=True, stdout=subprocess.PIPE, text=True).stdout
+    return subprocess.run(command, check=True, capture_output=True, text=True).stdout
 
 
 def read_table():
