@@ -134,7 +134,8 @@ fn run(options: Options) {
 
   hardware = load(options.rig_file, rig.parse)
   lamp_rings = rings.of(hardware)
-  drawn = load(options.picture_file, text => drawing.parse(text, lamp_rings, hardware.slots))
+  Drawing { picture: image, words } =
+    take load(options.picture_file, text => drawing.parse(text, lamp_rings, hardware.slots))
   turns = motor.simulate(hardware, load(options.timings_file, motor.parse))
   if options.frames > turns.size {
     message = "--frames can't be more than the number of turns, which is {turns.size}"
@@ -148,7 +149,7 @@ fn run(options: Options) {
   is_stdout_taken =
     is_standard_output(options.table_file) or is_standard_output(options.preview_file)
 
-  dimmed = power.dim(hardware, raster.render(hardware, lamp_rings, drawn.picture))
+  dimmed = power.dim(hardware, raster.render(hardware, lamp_rings, image))
   packed = slot_table.encode(hardware, dimmed.slots)
   view = preview.draw(hardware, lamp_rings, dimmed.slots, turns, options.frames, options.size)
   save(options.table_file, packed)
@@ -159,7 +160,7 @@ fn run(options: Options) {
 
   summary = table_summary(hardware, dimmed, packed.size)
     + motor_summary(turns)
-    + drawn.words.map(words_summary).join("")
+    + words.map(words_summary).join("")
   if is_stdout_taken { io.print_error(summary.trim_end()) } else { print(summary) }
 }
 

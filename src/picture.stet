@@ -10,7 +10,9 @@ const smallest_radius = 0.0001
 
 pub type Picture { layers: List<Layer> = [] }
 type Layer { figure: Figure, color: Color }
-type Figure = flat(Shape) | bent(Sketch)
+
+// Every ring looks at every layer, so the box keeps a layer from growing to the size of a sketch.
+type Figure = flat(Shape) | bent(Box<Sketch>)
 
 // A stretch of a ring that has one color.
 pub data Run { arc: Arc, color: Color }
@@ -24,7 +26,7 @@ pub fn Picture.add(edit self, take shape: Shape, color: Color) {
 }
 
 pub fn Picture.add_bent(edit self, take sketch: Sketch, color: Color) {
-  @layers.push(Layer { figure: :bent(sketch), color })
+  @layers.push(Layer { figure: :bent(Box.of(sketch)), color })
 }
 
 pub spec fn Run.end(self) -> Int { @arc.start + @arc.length }
