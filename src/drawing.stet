@@ -20,6 +20,8 @@ pub data Placement { line: Int, inner: Micrometers, outer: Micrometers, extent: 
 
 // Bent words are fitted to the rig's rings and slots.
 pub fn parse(text: Str, lamp_rings: [Ring], slots: SlotCount) -> Drawing {
+  proved require lamp_rings.size > 0 and rows.are_rising(lamp_rings)
+
   var picture = Picture.new(), words = List<Placement>(), ink = color.white
   source.each_line(text, (edit line) => {
     keyword = line.word("a shape")
@@ -70,6 +72,8 @@ fn read_bent_words(
   lamp_rings: [Ring],
   slots: SlotCount,
 ) -> (Sketch, Placement) {
+  proved require lamp_rings.size > 0 and rows.are_rising(lamp_rings)
+
   width = read_size(edit line, "a pen width")
   center = rig.read_angle(edit line)
   room = line.thousandths("the room in degrees", 1, 360_000) * (arcs.degree / 1000)
@@ -92,7 +96,7 @@ fn read_bent_words(
     line: line.number,
     inner: font_rows.inner_radius(),
     outer: font_rows.outer_radius(),
-    extent: words.extent,
+    extent: words.spacing.extent,
   }
 
   (words.sketch, placement)

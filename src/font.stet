@@ -13,7 +13,14 @@ pub type Row = Int where -tail_depth <= it <= capital_height
 pub data GridPoint { column: Column, row: Row }
 
 // The pen is drawn through each path's points, and a path of one point is a dot.
-pub type Glyph { pub readonly width: Column, pub readonly paths: List<List<GridPoint>> }
+pub type Glyph {
+  pub readonly character: Char,
+  pub readonly width: Column,
+  pub readonly paths: List<List<GridPoint>>,
+}
+  claim every path in @paths {
+    every point in path { point.column <= @width }
+  }
 
 // This many steps of the grid are left dark between glyphs, however wide the pen is.
 const spacing = 1.0
@@ -33,7 +40,7 @@ pub fn Glyph.of(character: Char) -> Glyph {
     drawn.push(path)
   }
 
-  Glyph { width, paths: drawn }
+  Glyph { character, width, paths: drawn }
 }
 
 // Returns the pen's paths for one line of text, with its capitals centered on a point.

@@ -16,13 +16,53 @@ pub type Room = Int where 0 < it <= full_turn and it % 2 == 0
 // for their room.
 pub type Problem = no_words | no_ring_for_tail(Char) | too_short | too_long
 
-// `extent` is the angle that the characters and all their gaps take.
-pub data Lettering { sketch: Sketch, extent: Extent }
+pub data Lettering { sketch: Sketch, spacing: Spacing }
 
-// How far apart the columns are, and how far the pen reaches to each side.
-type Spacing { column: FineAngle, reach: FineAngle, extent: Extent }
+// How far apart the columns are, how far the pen reaches to each side, and the angle that the
+// characters and all their gaps take.
+pub data Spacing { column: FineAngle, reach: FineAngle, extent: Extent } where column > 0, reach > 0
 
 fn Spacing.gap(self) -> Int { gap_columns * @column + 2 * @reach }
+
+// How much of the turn these glyphs take, each with its gap.
+spec fn taken(glyphs: [Glyph], spacing: Spacing) -> Int {
+  glyphs.sum(glyph => glyph.width) * spacing.column
+    + glyphs.size * (2 * spacing.column + 2 * spacing.reach)
+}
+
+// Whether each end and corner of a glyph is the end of a stroke, in its column and on its row's
+// ring.
+spec fn is_drawn(
+  strokes: [Stroke],
+  glyph: Glyph,
+  left: Int,
+  column: Int,
+  room: Int,
+  font_rows: Rows,
+) -> Bool {
+  every path in glyph.paths {
+    every point in path {
+      along = left + point.column * column
+      offset = if font_rows.side is :over { along } else { room * fineness - along }
+      font_rows.radius(point.row) is some(radius) and bent.has_end(strokes, offset, radius)
+    }
+  }
+}
+
+// Whether all the glyphs are drawn in order, with the same margin before the first as after the
+// last.
+spec fn are_drawn(
+  strokes: [Stroke],
+  glyphs: [Glyph],
+  spacing: Spacing,
+  room: Int,
+  font_rows: Rows,
+) -> Bool {
+  margin = (room * fineness - taken(glyphs, spacing)) / 2 + spacing.column + spacing.reach
+  every at, glyph in glyphs {
+    is_drawn(strokes, glyph, margin + taken(glyphs[..at], spacing), spacing.column, room, font_rows)
+  }
+}
 
 pub fn set(
   text: Str,
@@ -34,29 +74,36 @@ pub fn set(
 ) -> Lettering {
   require pen_width > 0.0
 
-  characters = text.char_list()
-  if characters.is_empty() { fail Problem.no_words }
-  glyphs = characters.map(character => Glyph.of(character))
-  spacing = fit(glyphs, pen_width, room, font_rows, slots)
-
-  // The last gap is left out, so that it's the ink that is centered.
-  length = glyphs.sum(glyph => glyph.width) * spacing.column + (glyphs.size - 1) * spacing.gap()
-  var strokes = List<Stroke>(), left = (room * fineness - length) / 2
-  for at, glyph in glyphs {
-    placed = strokes_of(glyph, left, spacing.column, room, font_rows)
-      else fail Problem.no_ring_for_tail(characters[at])
-    strokes.append(placed)
-    left += glyph.width * spacing.column + spacing.gap()
+  // A sketch never paints outside its room, and this one's is centered where it was asked to be.
+  claim if succeeds {
+    result.sketch.room.length == room
+      and (result.sketch.room.start + room / 2) % full_turn == center
   }
 
+  claim if succeeds {
+    are_drawn(result.sketch.strokes, glyphs_of(text), result.spacing, room, font_rows)
+  }
+
+  claim if succeeds { result.spacing.column * slots >= fine_turn }
+
+  glyphs = glyphs_of(text)
+  if glyphs.is_empty() { fail Problem.no_words }
+  spacing = fit(glyphs, pen_width, room, font_rows, slots)
+  strokes = draw(glyphs, spacing, room, font_rows)
   arc = Arc { start: arcs.normalize(center - room / 2), length: room }
   sketch = Sketch.new(arc, Pen { width: pen_width, reach: spacing.reach }, strokes)
-  Lettering { sketch, extent: spacing.extent }
+  Lettering { sketch, spacing }
 }
+
+fn glyphs_of(text: Str) -> List<Glyph> { text.char_list().map(character => Glyph.of(character)) }
 
 // Narrows the columns, but not the pen, if that's needed to fit the room.
 fn fit(glyphs: [Glyph], pen_width: F64, room: Room, font_rows: Rows, slots: SlotCount) -> Spacing {
   require glyphs.size > 0
+
+  claim if succeeds {
+    taken(glyphs, result) <= room * fineness and result.column * slots >= fine_turn
+  }
 
   // Lengths along the words are measured on the circle that's halfway up the capitals.
   (inner, outer) = (font_rows.inner_radius(), font_rows.outer_radius())
@@ -80,32 +127,73 @@ fn fit(glyphs: [Glyph], pen_width: F64, room: Room, font_rows: Rows, slots: Slot
   Spacing { column: widest, reach, extent: room }
 }
 
+fn draw(glyphs: [Glyph], spacing: Spacing, room: Room, font_rows: Rows) -> List<Stroke> {
+  proved require taken(glyphs, spacing) <= room * fineness
+
+  claim if succeeds { are_drawn(result, glyphs, spacing, room, font_rows) }
+  claim if succeeds {
+    every stroke in result { stroke.fits(room, spacing.reach) }
+  }
+
+  // The last gap is left out, so that it's the ink that is centered.
+  length = glyphs.sum(glyph => glyph.width) * spacing.column + (glyphs.size - 1) * spacing.gap()
+  margin = (room * fineness - length) / 2
+  var strokes = List<Stroke>(), left = margin
+  for at, glyph in glyphs {
+    invariant left == margin + taken(glyphs[..at], spacing)
+    invariant every stroke in strokes { stroke.fits(room, spacing.reach) }
+    invariant every done in 0..at {
+      is_drawn(
+        strokes,
+        glyphs[done],
+        margin + taken(glyphs[..done], spacing),
+        spacing.column,
+        room,
+        font_rows,
+      )
+    }
+
+    prove taken(glyphs[..at + 1], spacing) <= taken(glyphs, spacing)
+    strokes.append(strokes_of(glyph, left, spacing, room, font_rows))
+    left += glyph.width * spacing.column + spacing.gap()
+  }
+
+  strokes
+}
+
 // `left` is how far the glyph begins from the start of the room, in the direction of reading.
-// Returns none if one of its rows has no ring.
 fn strokes_of(
   glyph: Glyph,
   left: Int,
-  column: FineAngle,
+  spacing: Spacing,
   room: Room,
   font_rows: Rows,
-) -> List<Stroke>? {
+) -> List<Stroke> {
+  proved require spacing.reach < left
+  proved require left + glyph.width * spacing.column + spacing.reach < room * fineness
+
+  claim if succeeds {
+    is_drawn(result, glyph, left, spacing.column, room, font_rows)
+  }
+
+  claim if succeeds {
+    every stroke in result { stroke.fits(room, spacing.reach) }
+  }
+
   var strokes = List<Stroke>()
   for path in glyph.paths {
-    var points = List<bent.Point>()
-    for point in path {
-      along = left + point.column * column
+    points = path.map(point => {
+      along = left + point.column * spacing.column
       offset = match font_rows.side {
         :over => along
         :under => room * fineness - along
       }
 
-      points.push(bent.Point { offset, radius: try font_rows.radius(point.row) })
-    }
+      radius = font_rows.radius(point.row) else fail Problem.no_ring_for_tail(glyph.character)
+      bent.Point { offset, radius }
+    })
 
-    if points is [dot] { strokes.push(Stroke { from: dot, to: dot }) }
-    for at in 1..points.size {
-      strokes.push(Stroke { from: points[at - 1], to: points[at] })
-    }
+    strokes.append(bent.strokes_through(points))
   }
 
   strokes

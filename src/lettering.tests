@@ -38,7 +38,7 @@ test "words over the hub read clockwise, with their tops outward" {
   expect lit(words, 84) == "0.00-8.73 351.27-360.00"
   expect lit(words, each(91, 98, 105, 112, 119, 126)) == "351.27-353.45"
   expect lit(words, each(70, 77)) == ""
-  expect show(words.extent) == "25.10"
+  expect show(words.spacing.extent) == "25.10"
 }
 
 test "words under the hub read counterclockwise, with their tops inward" {
@@ -60,16 +60,16 @@ test "to fit their room, columns are narrowed and the pen isn't" {
   // The pen is 2.18 degrees wide, which leaves 2.97 for each of the six columns.
   words = on_nine_rings(:over, "L", 4.0, 90, 20 * degree)
   expect lit(words, 84) == "82.97-97.03" and lit(words, 126) == "82.97-85.15"
-  expect words.extent == 20 * degree
+  expect words.spacing.extent == 20 * degree
 }
 
 test "columns have to be a slot apart" {
   // They're 3.82 degrees apart, which is a 94.2th of a turn.
-  expect show(on_nine_rings(:over, "L", 4.0, 0, full_turn, slots: 95).extent) == "25.10"
+  expect show(on_nine_rings(:over, "L", 4.0, 0, full_turn, slots: 95).spacing.extent) == "25.10"
   expect on_nine_rings(:over, "L", 4.0, 0, full_turn, slots: 94) fails :too_short
 
   // Six slots and the pen take 8.1827 degrees.
-  expect on_nine_rings(:over, "L", 4.0, 0, 8_183_000).extent == 8_183_000
+  expect on_nine_rings(:over, "L", 4.0, 0, 8_183_000).spacing.extent == 8_183_000
   expect on_nine_rings(:over, "L", 4.0, 0, each(8_182_000, 2_000_000, 1000)) fails :too_long
   expect on_nine_rings(:over, "L", 5e-324, 0, 6 * degree) fails :too_long
   expect on_nine_rings(:over, "L", 100_000.0, 0, full_turn) fails :too_long

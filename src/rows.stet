@@ -15,9 +15,28 @@ pub type Problem = reversed | too_few_rings(count: Int, inner: Micrometers, oute
 pub type Rows { lamp_rings: [Ring], pub readonly side: Side, inner: Size, outer: Size }
   where inner + capital_height <= outer < lamp_rings.size
 
-// The rings go from the hub outward.
+pub spec fn are_rising(lamp_rings: [Ring]) -> Bool {
+  every at in 1..lamp_rings.size { lamp_rings[at - 1].radius < lamp_rings[at].radius }
+}
+
+// Whether no ring is nearer to the wanted radius than the chosen one, or as near and further out.
+spec fn is_nearest(lamp_rings: [Ring], wanted: Int, chosen: Int) -> Bool {
+  every ring in lamp_rings {
+    (apart, least) = ((ring.radius - wanted).abs(), (chosen - wanted).abs())
+    apart > least or (apart == least and ring.radius <= chosen)
+  }
+}
+
 pub fn between(lamp_rings: [Ring], side: Side, inner: Micrometers, outer: Micrometers) -> Rows {
-  require lamp_rings.size > 0
+  proved require lamp_rings.size > 0 and are_rising(lamp_rings)
+
+  claim fails == (inner > outer or nearest(lamp_rings, outer) - nearest(lamp_rings, inner) + 1 < 7)
+  claim if succeeds {
+    identical(result.lamp_rings, lamp_rings)
+      and result.side == side
+      and is_nearest(lamp_rings, inner, result.inner_radius())
+      and is_nearest(lamp_rings, outer, result.outer_radius())
+  }
 
   if inner > outer { fail Problem.reversed }
   (first, last) = (nearest(lamp_rings, inner), nearest(lamp_rings, outer))
@@ -31,7 +50,9 @@ pub fn between(lamp_rings: [Ring], side: Side, inner: Micrometers, outer: Microm
 
 // Returns the position of the nearest ring, or of the outer one on a tie.
 fn nearest(lamp_rings: [Ring], radius: Micrometers) -> Size {
-  require lamp_rings.size > 0
+  proved require lamp_rings.size > 0 and are_rising(lamp_rings)
+
+  claim result < lamp_rings.size and is_nearest(lamp_rings, radius, lamp_rings[result].radius)
 
   above = lamp_rings.partition_point(ring => ring.radius < radius)
   if above == 0 { return 0 }
@@ -43,8 +64,21 @@ fn nearest(lamp_rings: [Ring], radius: Micrometers) -> Size {
 pub fn Rows.inner_radius(self) -> Micrometers { @lamp_rings[@inner].radius }
 pub fn Rows.outer_radius(self) -> Micrometers { @lamp_rings[@outer].radius }
 
+pub spec fn Rows.has_ring(self, radius: Int) -> Bool {
+  any ring in @lamp_rings { ring.radius == radius }
+}
+
 // Returns none for a row of a tail that would hang beyond the last ring.
 pub fn Rows.radius(self, row: Row) -> Micrometers? {
+  claim if result is some(radius) { @has_ring(radius) } else { row < 0 }
+  claim if row == 0 {
+    result == if @side is :over { @inner_radius() } else { @outer_radius() }
+  }
+
+  claim if row == 6 {
+    result == if @side is :over { @outer_radius() } else { @inner_radius() }
+  }
+
   steps = (row * (@outer - @inner) + capital_height / 2).floor_div(capital_height)
   position = match @side {
     :over => @inner + steps
@@ -52,4 +86,13 @@ pub fn Rows.radius(self, row: Row) -> Micrometers? {
   }
 
   @lamp_rings.get(position)?.radius
+}
+
+// No two rows share a ring or change places, so no stroke collapses or turns over.
+pub proof fn rows_are_in_order(font_rows: Rows, lower: Row, higher: Row) {
+  require lower < higher, are_rising(font_rows.lamp_rings)
+
+  claim if font_rows.radius(lower) is some(low) and font_rows.radius(higher) is some(high) {
+    if font_rows.side is :over { low < high } else { low > high }
+  }
 }
