@@ -44,6 +44,17 @@ pub fn Picture.runs(self, radius: Micrometers) -> List<Run> {
   claim are_apart(result)
   claim every at in 0..full_turn { is_seen(@pieces(radius), at, color_at(result, at)) }
 
+  // What a sketch paints is seen, in its own color or that of a later shape.
+  claim every index, layer in @layers {
+    if layer.figure is :bent(sketch) {
+      every span in sketch.spans(radius) {
+        every at in span.start..span.end {
+          any top in index..@layers.size { color_at(result, at) == @layers[top].color }
+        }
+      }
+    }
+  }
+
   uncovered(@pieces(radius))
 }
 
@@ -53,21 +64,34 @@ fn Picture.pieces(self, radius: Micrometers) -> List<Piece> {
     piece.layer < @layers.size and piece.color == @layers[piece.layer].color
   }
 
+  claim every index, layer in @layers {
+    if layer.figure is :bent(sketch) { has_spans(result, sketch.spans(radius), index) }
+  }
+
   flat_radius = max(rig.millimeters(radius), smallest_radius)
   var pieces = List<Piece>()
   for index, layer in @layers {
+    invariant every done in 0..index {
+      if @layers[done].figure is :bent(sketch) { has_spans(pieces, sketch.spans(radius), done) }
+    }
+
     match layer.figure {
       :flat(shape) => shape.cut(flat_radius, span => {
         pieces.push(Piece { span, layer: index, color: layer.color })
       })
-      :bent(sketch) => for span in sketch.spans(radius) {
-        pieces.push(Piece { span, layer: index, color: layer.color })
-      }
+      :bent(sketch) => pieces.append(sketch.spans(radius)
+        .map(span => Piece { span, layer: index, color: layer.color }))
     }
   }
 
   pieces.sort_by_int(piece => piece.span.start)
   pieces
+}
+
+spec fn has_spans(pieces: [Piece], spans: [Span], layer: Int) -> Bool {
+  every span in spans {
+    any piece in pieces { piece.span == span and piece.layer == layer }
+  }
 }
 
 spec fn color_at(runs: [Run], angle: Int) -> Color? {
