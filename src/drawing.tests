@@ -118,6 +118,22 @@ test "the largest and smallest numbers don't overflow" {
   expect picture.runs(each(0, 1, 100_000_000)).sum(run => run.arc.length) <= arcs.full_turn
 }
 
+test "nor do those of bent words" {
+  pen = each("5e-324", "1e-300", "0.0001", "100000")
+  (lamps, ring) = each(
+    ("strip 0 0 0.001 7", 0),
+    ("strip 0 0 0.001 6\narm 0 100000", 5),
+    ("strip 0 100000 -0.001 6\narm 0 0", 100_000_000),
+  )
+
+  drawn = read("{each(Side.all).name} {pen} -360 360 0 100000 Z", lamps) catch e {
+    expect pen == "100000" and lamps == "strip 0 0 0.001 7" and e.message.contains("thinner pen")
+    return
+  }
+
+  expect not drawn.picture.runs(ring).is_empty()
+}
+
 type Coordinate = Int where -12 <= it <= 12
 type Ink = ff0000 | ffffff | c00000  // With so few, neighbors often have the same color.
 type Circles = List<(Coordinate, Coordinate, Ink)> where it.size <= 12
