@@ -71,6 +71,10 @@ fn Picture.pieces(self, radius: Micrometers) -> List<Piece> {
   flat_radius = max(rig.millimeters(radius), smallest_radius)
   var pieces = List<Piece>()
   for index, layer in @layers {
+    invariant every piece in pieces {
+      piece.layer < index and piece.color == @layers[piece.layer].color
+    }
+
     invariant every done in 0..index {
       if @layers[done].figure is :bent(sketch) { has_spans(pieces, sketch.spans(radius), done) }
     }
