@@ -2,41 +2,48 @@
 
 ## Open questions about the spec
 SPEC.md is a brief, so these were decided here.
-- **Should bent words be refused if their pen is too thin to see?** They aren't, since the ticket lists no such mistake. Each end and corner is still painted, but a pen that covers a hundredth of a slot gives a hundredth of its light, which can round to dark as any shape's can.
-- **Is a ring lit if it's exactly half a pen from a bent stroke?** No, on either side of the stroke. So a pen that's twice the rings' pitch draws a level stroke on one ring, and any wider pen draws it on three.
-- **Should a slot that would draw too much be dimmed alone?** No. That would leave dark wedges, so the whole picture is dimmed until its heaviest slot fits.
-- **What happens at the starting angle when a pulse comes early or late?** The slots go on in order, and their pace changes to make up the difference over the next turn. Jumping back to slot 0 would straighten the picture sooner, but would skip or repeat slots.
+- **Do bent words still use a ring whose lamps are all dead?** No, since a stroke there would be lost, against rule 8. They're set on the rings that are left. So a dead lamp can move them, or have them refused for too few rings or for a tail.
+- **What if a dead lamp shared its ring, as with one on the opposite arm?** The others light the whole ring, to keep rule 6. If that takes more than they can give, the rest of the picture is dimmed to match, by half if one of the outermost pair dies. Rule 4 is taken to be about working lamps, since rules 11 and 12 leave no other way.
+- **Does the preview zoom in when the outermost lamp dies?** No. The disk keeps its size and the dead ring is black, so previews from before and after line up.
 
 ## Rules that must always hold
 1. No slot draws more than the current limit.
 2. The lights are dark whenever the measured speed is outside the allowed range, or hasn't been measured yet.
 3. A shape that crosses the starting angle has no gap and no doubled slot.
-4. Lamps on opposite arms paint the same picture, upright and not mirrored.
+4. Working lamps on opposite arms paint the same picture, upright and not mirrored.
 5. The picture stays upright as the speed varies, and comes back upright after a jolt.
 6. One color looks equally bright from the center to the rim.
 7. A mistake in my files is reported with its line, and never costs me a file.
 8. No stroke of bent words is lost between rings. Each end and corner is painted on a ring, unless a later shape hides it, or the line is refused.
 9. Bent words stay within ROOM, centered on ANGLE, so they never run into themselves.
 10. Every rule for other shapes holds for bent words, across the starting angle, on every arm, and whichever way the arm turns.
+11. A dead lamp is dark in every slot.
+12. Every working lamp keeps its place in the table, and goes on painting the picture.
 
 ## Other rules
 - A lamp sees only the circle that its center follows, so a shape that lies between two lamps' rings isn't shown, and there's no warning.
 - A slot that a shape only partly covers gets that part of its light.
 - A lamp's brightness goes by the area that it alone has to light. Lamps at one radius share it, and so do lamps that overlap. The dark between lamps that don't touch isn't made up for.
+- Working lamps are dimmed as if the dead ones weren't there, so lamps that overlap a dead one take over what they can reach of its band.
 - Where lamps overlap, their light fades out over a lamp's width at the edge of the group, and falls to about 0.4 at the hub. If their pitch doesn't divide their width, they leave stripes, one up to twice as bright as the next. None of that is made up for. The preview shows it all, except that nothing in it is brighter than white.
 - Light that falls between two levels is dithered around the ring, so a dim color with few bits is lit in only some slots. Light is kept in 32,768ths of full, so a very dim color close to the hub can round to dark.
 - With an odd number of slots, opposite arms are half a slot out of step, so their edges are shaded differently.
 - Bent words' row K, from -2 to 6, is K×N/6 rings from the baseline if the capitals' top is N, with halves rounded toward the top. A lamp on the hub counts as a ring. A wide pen also paints the rings that it reaches beyond the rows.
+- A ring that's exactly half a pen from a bent stroke is dark, on either side of the stroke.
+- Bent words aren't refused for a thin pen. Each end and corner is still painted, but its light can round to dark as any shape's can.
 - Bent words that are only spaces aren't empty. They paint nothing, and have their line in the summary. Spaces at either end count when words are centered.
 - In the summary, bent words' rings are those of the capitals, without the tails, and half a tenth of a degree rounds up.
 - A polygon that crosses itself fills all that it winds around.
 - The summary's tilt is rounded to the nearest tenth of a degree, and leaves out the width of a slot.
+- If a slot would draw too much, the whole picture is dimmed until it fits, and never that slot alone.
 - A current limit that leaves the whole table dark isn't refused.
 - The measured speed is the length of the last whole turn. A turn that has already outlasted the slowest allowed one counts as too slow, without waiting for its pulse. The first turn that's too fast is still lit.
 - Both ends of the speed range are allowed.
+- When a pulse comes early or late, the slots go on in order, and their pace makes up the difference over the next turn.
 - After a spell in the dark, the table starts again from slot 0. The controller doesn't learn the trend while it's dark, so if the motor is still speeding up, the picture leans for the few turns that it takes to learn the trend.
 - A rig is refused if its dark lamps alone are over the limit, if a slot would last under 2 microseconds at its top speed, or if no whole number of microseconds is an allowed turn. Those are reported at the `idle-current`, `slots` and `speed` lines. Only something that was left out has no line.
+- A `dead` line is checked against the number of lamps once the whole rig has been read, so a mistake on a later line, or a rig with no lamps, may be reported first.
 - A rig's numbers have at most three decimals, and none is rounded. Lengths go up to 100 m, currents to 1,000 A and speeds to 1,000,000 rpm.
-- In the preview, every turn counts equally, however long it is, and dark turns dim their frame. That includes the first, which is always dark. White is the most that the rig could show evenly with no current limit.
+- In the preview, every turn counts equally, however long it is, and dark turns dim their frame. That includes the first, which is always dark. White is the most that the working lamps could show evenly with no current limit.
 - A byte that isn't UTF-8 is a mistake on its line, even in a comment. So is a CR in the middle of a comment, since lines end with LF or CR LF.
 - Nothing is written if an input has a mistake, or if an output is one of the inputs. Each output is replaced whole. The table is written first, and stays if the preview then can't be written.
