@@ -22,8 +22,9 @@ pub type Bits = Int where 1 <= it <= 8
 
 pub type Direction = clockwise | counterclockwise
 
-// `angle` is where the lamp is when the sensor gives its pulse.
-pub data Lamp { radius: Micrometers, angle: Angle }
+// `angle` is where the lamp is when the sensor gives its pulse. A dead lamp gives no light, but it
+// still passes data down the strip and draws its idle current.
+pub data Lamp { radius: Micrometers, angle: Angle, is_dead: Bool = false }
 
 // `channel` is what one color of one lamp draws at its top level, and `idle` what a dark lamp
 // draws.
@@ -41,6 +42,7 @@ pub data Rig {
   speeds: Speeds,
 }
   where 1 <= lamps.size <= max_lamps,
+    lamps.any(lamp => not lamp.is_dead),
     lamp_width > 0,
     lamps.size * supply.idle <= supply.limit,
     slots * min_slot_microseconds <= speeds.shortest_turn()
@@ -53,9 +55,13 @@ pub fn Speeds.longest_turn(self) -> Int { microseconds_per_minute / @slowest }
 
 pub fn millimeters(length: Micrometers) -> F64 { F64(length) / 1000.0 }
 
+// One number of a `dead` line. `place` counts from 1, and its lamp may be on a later line.
+type DeadLamp { place: Int, line: Int }
+
 // A rig file, as far as it has been read.
 type Draft {
   lamps: List<Lamp> = [],
+  dead: List<DeadLamp> = [],
   lamp_width: Micrometers? = none,
   slots: SlotCount? = none,
   bits: Bits? = none,
@@ -71,7 +77,7 @@ pub fn parse(text: Str) -> Rig {
   var draft = Draft {}
   source.each_line(text, (edit line) => {
     keyword = line.word("a setting")
-    if keyword is not "arm" | "strip" and draft.lines.has(keyword) {
+    if keyword is not "arm" | "strip" | "dead" and draft.lines.has(keyword) {
       fail line.mistake("'{keyword}' was already given")
     }
 
@@ -114,12 +120,23 @@ fn Draft.read_setting(edit self, keyword: Str, edit line: Line) {
         @add_lamp(line, first + index * pitch, angle)
       }
     }
+    "dead" => loop {
+      @dead.push(DeadLamp { place: read_place(edit line), line: line.number })
+      if line.is_at_end() { break }
+    }
     else => fail line.mistake("'{keyword}' isn't a setting of a rig")
   }
 }
 
 pub fn read_angle(edit line: Line) -> Angle {
   arcs.normalize(line.thousandths("an angle in degrees", -360_000, 360_000) * (arcs.degree / 1000))
+}
+
+fn read_place(edit line: Line) -> Int {
+  line.parsed("a lamp's place, a whole number from 1 to the number of lamps", word => {
+    place = try word.to_int()
+    if place >= 1 { place } else { none }
+  })
 }
 
 // A strip may pass through the hub, and its lamps from there on are on the opposite arm.
@@ -136,6 +153,7 @@ fn Draft.finish(self) -> Rig {
     fail Mistake { line: none, message: "there are no lamps: add an 'arm' or a 'strip'" }
   }
 
+  lamps = mark_dead(@lamps, @dead)
   slots = @slots else fail missing("slots")
   lamp_width = @lamp_width else fail missing("lamp-width")
   speeds = @speeds else fail missing("speed")
@@ -165,7 +183,27 @@ fn Draft.finish(self) -> Rig {
   }
 
   direction = @direction else :clockwise
-  Rig { lamps: @lamps, lamp_width, slots, bits: @bits else 8, direction, supply, speeds }
+  Rig { lamps, lamp_width, slots, bits: @bits else 8, direction, supply, speeds }
+}
+
+fn mark_dead(take lamps: List<Lamp>, dead: [DeadLamp]) -> List<Lamp> {
+  var working = lamps.size
+  for named in dead {
+    if named.place > lamps.size {
+      message = "there's no lamp {named.place}, since the rig has only {lamps.size}"
+      fail Mistake { line: named.line, message }
+    }
+
+    edit lamp = lamps[named.place - 1]
+    if lamp.is_dead { continue }
+    lamp.is_dead = true
+    working -= 1
+    if working == 0 {
+      fail Mistake { line: named.line, message: "no lamp is left working" }
+    }
+  }
+
+  lamps
 }
 
 fn Draft.mistake_in(self, keyword: Str, message: Str) -> Mistake {

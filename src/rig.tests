@@ -83,3 +83,51 @@ test "with nothing missing, any mistake is reported at a line that causes it" (
     return
   }
 }
+
+fn dead_places(text: Str) -> List<Int> {
+  lamps = parse(text).lamps
+  List.filled_by(lamps.size, at => at + 1).filter(place => lamps[place - 1].is_dead)
+}
+
+test "a 'dead' line may come anywhere, and may name a lamp again" {
+  expect dead_places(required + "arm 0 1 2 3") == []
+  expect dead_places("dead 4 1\narm 0 1 2\ndead 1 1\nstrip 0 3 1 2\n{required}dead 3") == [1, 3, 4]
+  expect dead_places(required + "strip 0 1 1 65535\ndead 65535") == [65_535]
+}
+
+test "mistakes in a 'dead' line" {
+  expected = "expected a lamp's place, a whole number from 1 to the number of lamps"
+  three = required + "arm 0 1 2 3\n"
+  expect complaint(three + "dead # 1") == "7: {expected}, but the line ended"
+  expect complaint(three + "dead 4\ndead 1") == "7: there's no lamp 4, since the rig has only 3"
+  expect complaint(three + "dead 1 3 1\ndead 2\ndead 1") == "8: no lamp is left working"
+  expect complaint(required + "dead 1") == "0: there are no lamps: add an 'arm' or a 'strip'"
+
+  word = each("0", "-1", "1.5", "2.0", "1,2", "two", "99999999999999999999")
+  expect complaint(three + "dead 1 {word}") == "7: {expected}, but found '{word}'"
+}
+
+test "dead lamps count toward what the rig draws when it's dark" {
+  expect complaint(required + "arm 0 1 2\ndead 2\nidle-current 50")
+    == "8: the lamps draw 100 mA even when dark, which is over the limit"
+}
+
+type Place = Int where 1 <= it <= 5
+type Places = List<Place> where 1 <= it.size <= 3
+type DeadLines = List<Places> where it.size <= 4
+
+test "just the named lamps are dead, or the first line at fault is reported" (lines: DeadLines) {
+  count = each(1..6)
+  dead = lines.map(places => "dead {places.map(place => "{place}").join(" ")}\n").join("")
+  text = "{dead}{required}strip 0 1 1 {count}"
+  var named = Set<Int>()
+  for at, places in lines {
+    for place in places { named.add(place) }
+    if places.any(place => place > count) or named.size == count {
+      expect complaint(text).starts_with("{at + 1}: ")
+      return
+    }
+  }
+
+  expect dead_places(text) == named.keys().sorted()
+}
