@@ -14,9 +14,14 @@ pub type Threshold = u16 where it < full_light
 // fraction of a level, is added before rounding down.
 pub data Cell { color: Color, threshold: Threshold }
 
-// Whether two lamps are at one radius, on opposite arms.
+const unlit = Cell { color: Color { red: 0, green: 0, blue: 0 }, threshold: 0 }
+
+// Whether two lamps both work, and are at one radius on opposite arms.
 pub spec fn are_opposite(one: Lamp, other: Lamp) -> Bool {
-  one.radius == other.radius and (one.angle - other.angle).abs() == half_turn
+  not one.is_dead
+    and not other.is_dead
+    and one.radius == other.radius
+    and (one.angle - other.angle).abs() == half_turn
 }
 
 pub spec fn half_a_turn_after(slot: Int, slots: Int) -> Int {
@@ -64,9 +69,9 @@ pub fn render(hardware: Rig, lamp_rings: [Ring], image: Picture) -> List<List<Ce
   claim every slot in result { slot.size == hardware.lamps.size }
   claim arms_match(hardware.lamps, result)
 
-  // Each lamp's place in the wiring order has what that lamp paints on its own ring.
+  // Each working lamp's place in the wiring order has what that lamp paints on its own ring.
   claim every lamp in 0..hardware.lamps.size {
-    any index, ring in lamp_rings {
+    hardware.lamps[lamp].is_dead or any index, ring in lamp_rings {
       ring.lamps.has(Size(lamp))
         and is_painted(result.map(cells => cells[lamp]), hardware, Size(lamp), ring, index, image)
     }
@@ -123,12 +128,15 @@ fn in_wiring_order(
   claim lamps_match(hardware.lamps, result)
   claim every cells in result { cells.size <= hardware.slots }
   claim every lamp, cells in result {
-    cells.is_empty() or any index, ring in lamp_rings {
+    hardware.lamps[lamp].is_dead or cells.is_empty() or any index, ring in lamp_rings {
       any at, position in ring.lamps { position == lamp and cells == (old by_ring)[index][at] }
     }
   }
 
-  var by_lamp = List.filled(hardware.lamps.size, List<Cell>())
+  var by_lamp = hardware.lamps.map(lamp => {
+    if lamp.is_dead { List.filled(hardware.slots, unlit) } else { List<Cell>() }
+  })
+
   for index, sweeps in take by_ring { put_ring(edit by_lamp, lamp_rings[index].lamps, sweeps) }
 
   by_lamp

@@ -40,6 +40,13 @@ test "shapes that meet or overlap at the starting angle light it just once" {
   expect slots.all(cells => cells[0].color == color.white)
 }
 
+test "a dead lamp keeps its place and is dark, and the one opposite it goes on painting" {
+  slots = render_text("slots 4\narm 0 20 10\narm 180 20\ndead 1", top_right)
+  expect percentages(slots, 0) == [0, 0, 0, 0]
+  expect percentages(slots, 1) == [50, 0, 0, 0]
+  expect percentages(slots, 2) == [0, 0, 100, 0]
+}
+
 type Coordinate = Int where -30 <= it <= 30
 type Degrees = Int where -180 <= it <= 180
 type FewSlots = Int where 1 <= it <= 24
@@ -78,6 +85,35 @@ test "each slot has the average of what its lamp passes" (
 
     // Sampling can be out by half a sample at each of the arc's two ends.
     expect (percentage - inside).abs() <= 1
+  }
+}
+
+type Radius = Int where 0 <= it <= 8
+type Lamps = List<(Degrees, Radius, Bool)> where it.size <= 8
+
+test "working lamps have the cells that they'd have with the dead ones taken out" (
+  others: Lamps,
+  count: FewSlots,
+  x: Coordinate,
+) {
+  // The last lamp always works.
+  lamps = others + [(0, 5, false)]
+  var whole = "slots {count}\n", without_dead = "slots {count}\n"
+  for at, (angle, radius, is_dead) in lamps {
+    line = "arm {angle} {radius}\n"
+    whole.add(line)
+    if is_dead { whole.add("dead {at + 1}\n") } else { without_dead.add(line) }
+  }
+
+  picture_text = "circle 0 0 99\ncolor 4080ff\ncircle {x} 3 17"
+  expected = render_text(without_dead, picture_text)
+  for slot, cells in render_text(whole, picture_text) {
+    var working = List<Cell>()
+    for at, (_, _, is_dead) in lamps {
+      if is_dead { expect cells[at] == unlit } else { working.push(cells[at]) }
+    }
+
+    expect working == expected[slot]
   }
 }
 

@@ -2,7 +2,8 @@
 //
 // A lamp spreads its light over the band that it sweeps, and near the hub that band is small. So a
 // lamp's share of full brightness is in proportion to its band's area, and lamps that follow the
-// same ring split its share.
+// same ring split its share. Dead lamps are on no ring, so the working ones are dimmed, and bent
+// words are set, as if they weren't there.
 import ./bands { Band }
 import ./rig { Lamp, Micrometers, Rig }
 
@@ -19,11 +20,13 @@ fn Ring.area(self) -> F64 {
 
 fn Ring.area_per_lamp(self) -> F64 { @area() / F64(@lamps.size) }
 
-// Whether these positions are those of all the lamps at one radius.
+spec fn works_at(lamp: Lamp, radius: Int) -> Bool { not lamp.is_dead and lamp.radius == radius }
+
+// Whether these positions are those of all the working lamps at one radius.
 pub spec fn is_whole(lamps: [Lamp], positions: [Size]) -> Bool {
   every position in positions {
     position < lamps.size
-      and every at, lamp in lamps { positions.has(at) == (lamp.radius == lamps[position].radius) }
+      and every at, lamp in lamps { positions.has(at) == works_at(lamp, lamps[position].radius) }
   }
 }
 
@@ -44,16 +47,16 @@ spec fn is_even(ring: Ring, unit_area: F64) -> Bool {
 
 // Returns the rings from the hub outward.
 pub fn of(hardware: Rig) -> List<Ring> {
-  // Every lamp is on one ring, with all the others at its radius.
+  // Every working lamp is on one ring, with all the others at its radius.
   claim every ring in result {
     is_whole(hardware.lamps, ring.lamps)
-      and ring.lamps.size == hardware.lamps.count(lamp => lamp.radius == ring.radius)
+      and ring.lamps.size == hardware.lamps.count(lamp => works_at(lamp, ring.radius))
       and ring.radius == hardware.lamps[ring.lamps[0]].radius
   }
 
   claim every at in 1..result.size { result[at - 1].radius < result[at].radius }
   claim every lamp in 0..hardware.lamps.size {
-    any ring in result { ring.lamps.has(Size(lamp)) }
+    hardware.lamps[lamp].is_dead or any ring in result { ring.lamps.has(Size(lamp)) }
   }
 
   claim bands.are_fair(
@@ -82,11 +85,11 @@ pub fn of(hardware: Rig) -> List<Ring> {
   shared
 }
 
-// Returns the positions of the lamps at each radius, from the hub outward.
+// Returns the positions of the working lamps at each radius, from the hub outward.
 fn group_by_radius(lamps: [Lamp]) -> List<List<Size>> {
   claim every group in result { group.size > 0 and is_whole(lamps, group) }
   claim every group in result {
-    group.size == lamps.count(lamp => lamp.radius == lamps[group[0]].radius)
+    group.size == lamps.count(lamp => works_at(lamp, lamps[group[0]].radius))
   }
 
   claim every at in 1..result.size {
@@ -94,10 +97,10 @@ fn group_by_radius(lamps: [Lamp]) -> List<List<Size>> {
   }
 
   claim every lamp in 0..lamps.size {
-    any group in result { group.has(Size(lamp)) }
+    lamps[lamp].is_dead or any group in result { group.has(Size(lamp)) }
   }
 
-  positions = List.filled_by(lamps.size, at => Size(at))
+  positions = List.filled_by(lamps.size, at => Size(at)).filter(at => not lamps[at].is_dead)
   var groups = positions.group_by(at => lamps[at].radius).values()
   groups.sort_by_int(group => lamps[group[0]].radius)
   groups

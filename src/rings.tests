@@ -32,6 +32,23 @@ test "the outermost of many overlapping lamps doesn't outshine the rest" {
 
 test "a lamp on the hub is dim, but not dark" { expect percentages("arm 0 0 5") == [5, 100] }
 
+test "a dead lamp is on no ring, and has no say in how bright the others are" {
+  expect percentages("arm 0 25 50 100\ndead 2") == [25, 100]
+  expect percentages("arm 0 25 50 100\ndead 3") == [50, 100]
+  expect rings_for("arm 0 10 20\narm 180 10 30\ndead 1 4").map(ring => ring.lamps) == [[2], [1]]
+}
+
+test "a lamp whose twin has died lights their ring alone" {
+  expect percentages("arm 0 10 40\narm 180 10 40") == [25, 100]
+  expect percentages("arm 0 10 40\narm 180 10 40\ndead 1") == [50, 100]
+  expect percentages("arm 0 10 40\narm 180 10 40\ndead 2") == [13, 100]
+}
+
+test "lamps that overlap a dead one take over its band" {
+  expect rings_for("strip 0 10 1 5\ndead 3").map(ring => (ring.inner(), ring.outer()))
+    == [(9.0, 10.5), (10.5, 12.0), (12.0, 13.5), (13.5, 15.0)]
+}
+
 test "every band gets the same light for its area" (first: u8, others: List<u8>) {
   expect_even(first, others)
 }
