@@ -173,11 +173,13 @@ fn print(summary: Str) {
 fn table_summary(hardware: Rig, dimmed: Dimmed, table_size: Int) -> Text {
   slots = hardware.slots.with_noun("slot", "slots")
   lamps = hardware.lamps.size.with_noun("lamp", "lamps")
+  dead = hardware.lamps.count(lamp => lamp.is_dead)
+  dead_note = if dead > 0 { " ({dead.with_commas()} dead)" } else { "" }
   peak = source.show_thousandths(power.peak_microamps(hardware, dimmed.slots))
   limit = source.show_thousandths(hardware.supply.limit)
   percent = 100 * Int(dimmed.gain) / Int(power.full_gain(hardware))
   """
-    table:   {slots} of {lamps}, in {table_size.with_commas()} bytes
+    table:   {slots} of {lamps}{dead_note}, in {table_size.with_commas()} bytes
     current: at most {peak} of {limit} mA, at {percent}% brightness
 
     """

@@ -331,3 +331,97 @@ test "words that can't be set are a mistake on their line, and nothing is writte
     expect read_file_bytes("out") is none and read_file_bytes("view") is none
   })
 }
+
+// The rig is these lines and then the settings that they leave out.
+fn run_disk(lamps: Str, limit: Int, ink: Str = "ffffff") -> CommandResult {
+  settings = "lamp-width 5\nslots 360\nspeed 900 1800\nchannel-current 20\nidle-current 1"
+  run_words("{lamps}\n{settings}\ncurrent-limit {limit}\n", "color {ink}\ncircle 0 0 200\n")
+}
+
+fn steady_run(table_line: Str, current_line: Str) -> CommandResult {
+  motor_line = "lit in 3 of 4 turns, and within 0.0 degrees of upright"
+  CommandResult {
+    stdout: "table:   {table_line}\ncurrent: {current_line}\nmotor:   {motor_line}\n",
+  }
+}
+
+// For each lamp in the saved table, the levels that its three colors ever have.
+fn levels_used(lamps: Int) -> List<List<u8>> {
+  slots = (read_file_bytes("out") else panic("there's no table"))[20..].chunks(3 * lamps)
+    .map(slot => copy slot)
+  List.filled_by(lamps, lamp => {
+    Set.of(slots.flat_map(slot => copy slot[3 * lamp..3 * lamp + 3])).keys().sorted()
+  })
+}
+
+test "a dead lamp is dark, and draws only its idle current" with scenarios {
+  with_tool(() => {
+    expect run_disk("arm 0 25 50 100\ndead 2", 80) == steady_run(
+      "360 slots of 3 lamps (1 dead), in 3,260 bytes",
+      "at most 78.059 of 80 mA, at 100% brightness",
+    )
+    expect levels_used(3) == [[63, 64], [0], [255]]
+  })
+}
+
+test "when the outermost lamp dies, the next runs at full" with scenarios {
+  with_tool(() => {
+    expect run_disk("arm 0 25 50 100\ndead 3", 500) == steady_run(
+      "360 slots of 3 lamps (1 dead), in 3,260 bytes",
+      "at most 93.118 of 500 mA, at 100% brightness",
+    )
+    expect levels_used(3) == [[127, 128], [255], [0]]
+  })
+}
+
+test "dead lamps that are named early and twice, on a strip through the hub" with scenarios {
+  with_tool(() => {
+    expect run_disk("dead 3 1\nstrip 0 85 -50 4\ndead 3  # again", 500, "ff0000") == steady_run(
+      "360 slots of 4 lamps (2 dead), in 4,340 bytes",
+      "at most 34.824 of 500 mA, at 100% brightness",
+    )
+    expect levels_used(4) == [[0], [0, 137, 138], [0], [0, 255]]
+  })
+}
+
+test "the last working lamp is dimmed to what the dead ones leave of the limit" with scenarios {
+  with_tool(() => {
+    expect run_disk("arm 0 25 50 100\ndead 1 2", 33) == steady_run(
+      "360 slots of 3 lamps (2 dead), in 3,260 bytes",
+      "at most 32.883 of 33 mA, at 49% brightness",
+    )
+  })
+}
+
+test "a mistake in a 'dead' line is reported there, and nothing is written" with scenarios {
+  with_tool(() => {
+    (lamps, line) = each(
+      ("arm 0 25 50\ndead 3\ndead 4\narm 180 100", 3),
+      ("arm 0 25 50 100\ndead 0", 2),
+      ("arm 0 25 50 100\ndead 1 3\ndead 2\ndead 1", 3),
+      ("arm 0 25 50 100\ndead", 2),
+    )
+
+    result = run_disk(lamps, 500)
+    expect result.exit_code == 1 and result.stdout == ""
+    expect result.stderr.starts_with("spinarm: rig:{line}: ")
+    expect read_file_bytes("out") is none and read_file_bytes("view") is none
+  })
+}
+
+test "bent words are set on the rings that still have a working lamp" with scenarios {
+  with_tool(() => {
+    // The third lamp is at 84 mm. Without it that's a tie between 77 and 91, which goes outward.
+    words = "over 4 0 360 84 126 L"
+    refused = run_words("{nine_lamps}\ndead 3", words)
+    expect refused.exit_code == 1 and refused.stderr.contains("only 6 from 91 to 126 mm")
+
+    moved = run_words("{nine_lamps}\ndead 3", words.replace("84", "83"))
+    expect moved.stdout.contains("on the rings from 77 to 126 mm")
+    expect levels_used(9).map(levels => levels.size > 1)
+      == [false, true, false, true, true, true, true, true, true]
+
+    with_twin = run_words("{nine_lamps}\narm 180 84\ndead 3", words)
+    expect with_twin.stdout.contains("on the rings from 84 to 126 mm")
+  })
+}
