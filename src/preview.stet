@@ -1,6 +1,7 @@
 // Draws the disk as a viewer would see it.
 import math { tau }
 import parallel
+import ./bands { per_micrometer }
 import ./color
 import ./exposure { Glow, Trail }
 import ./motor { Turn }
@@ -35,12 +36,13 @@ pub fn draw(
   require 1 <= frames <= turns.size
 
   columns = (frames - 1).isqrt() + 1
+  rim = rim_of(hardware)
   var rows = List<List<u8>>()
   for frame in 0..frames.round_up(columns) {
     pixels = if frame < frames {
       shown = turns[frame * turns.size / frames..(frame + 1) * turns.size / frames]
       trails = exposure.trails(hardware, lamp_rings, slots, shown, bins_per_pixel * size)
-      draw_frame(trails, size)
+      draw_frame(trails, rim, size)
     } else {
       List.filled(size, List.filled(size, to_pixel(backdrop)).flat_map(pixel => pixel))
     }
@@ -52,14 +54,21 @@ pub fn draw(
   Image { width: columns * size, rows }
 }
 
-fn draw_frame(trails: [Trail], size: FrameSize) -> List<List<u8>> {
-  pixel_width = 2.0 * margin * trails[trails.size - 1].outer / F64(size)
+// How far the arm reaches, in nanometers. Dead lamps count, so the disk keeps its size when one
+// dies.
+fn rim_of(hardware: Rig) -> F64 {
+  outermost = hardware.lamps.max_by(lamp => lamp.radius) else panic("a rig has a lamp")
+  F64(outermost.radius * per_micrometer + hardware.lamp_width * per_micrometer / 2)
+}
+
+fn draw_frame(trails: [Trail], rim: F64, size: FrameSize) -> List<List<u8>> {
+  pixel_width = 2.0 * margin * rim / F64(size)
   parallel.filled_by(size, row => {
     y = (F64(size - 1) / 2.0 - F64(row)) * pixel_width
     var bytes = List<u8>()
     for column in 0..size {
       x = (F64(column) - F64(size - 1) / 2.0) * pixel_width
-      bytes.extend(to_pixel(glow_at(trails, x, y, pixel_width)))
+      bytes.extend(to_pixel(glow_at(trails, rim, x, y, pixel_width)))
     }
 
     bytes
@@ -68,10 +77,9 @@ fn draw_frame(trails: [Trail], size: FrameSize) -> List<List<u8>> {
 
 // Averages the light over a patch that's a pixel long each way, along the radius and around the
 // ring.
-fn glow_at(trails: [Trail], x: F64, y: F64, pixel_width: F64) -> Glow {
+fn glow_at(trails: [Trail], rim: F64, x: F64, y: F64, pixel_width: F64) -> Glow {
   radius = (x * x + y * y).sqrt()
   (inner, outer) = (max(radius - pixel_width / 2.0, 0.0), radius + pixel_width / 2.0)
-  rim = trails[trails.size - 1].outer
   if inner >= rim { return backdrop }
 
   angle = x.atan2(y) / tau

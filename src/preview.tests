@@ -88,3 +88,15 @@ test "where two lamps overlap, there's a stripe with the light of both" {
     expect (Int(image.rows[218][3 * (437 + 218 + tenths)]) - expected).abs() <= 1
   }
 }
+
+test "a dead lamp's ring is black, and the others stay where they were" {
+  dead = each(1, 2, 3)
+  rig_lines = "slots 1800\nspeed 600 3000\narm 0 5 12 20\ndead {dead}"
+  image = preview_of(rig_lines, "color 808080\ncircle 0 0 50", "40000 40000", 2, 109)
+
+  // A pixel is 0.4 mm. Dithering can add or take one.
+  for lamp, pixels in [12, 30, 50] {
+    seen = Int(image.rows[54][3 * (109 + 54 + pixels)])
+    expect if lamp + 1 == dead { seen == 0 } else { (seen - 0x80).abs() <= 1 }
+  }
+}
