@@ -48,3 +48,16 @@ def check_words(lamps, slots, pen, words, lines):
 check_words(lamps=64, slots=65_535, pen=0.02, words="8" * 10_000, lines=1)
 check_words(lamps=65_535, slots=64, pen=20, words="8" * 10, lines=1)
 check_words(lamps=16, slots=65_535, pen=20, words="8", lines=20_000)
+
+
+def check_dead(lamps, slots):
+    """All but the innermost lamp are dead, and each is named twice."""
+    rig = f"dead {' '.join(map(str, range(2, lamps + 1)))}\n" * 2
+    rig += f"strip 0 1 1 {lamps}\nlamp-width 1\nslots {slots}\nspeed 100 450\nchannel-current 1\ncurrent-limit 3"
+    summary = run(rig, "circle 0 0 99999", "200000", "--size", "64")
+    assert f"of {lamps:,} lamps ({lamps - 1:,} dead), in" in summary
+    assert read_table()[1] == [b"\xff" * 3 + bytes(3 * (lamps - 1))] * slots
+
+
+check_dead(lamps=65_535, slots=16)
+check_dead(lamps=64, slots=65_535)

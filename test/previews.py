@@ -2,7 +2,7 @@
 # Checks the previews of drawn rigs against what their lamps would show, playing the written table
 # at a steady speed. Each lamp spreads its light evenly over all that its width sweeps.
 import math, random
-from outputs import read_preview, read_table, run
+from outputs import dead_lines, draw_dead, read_preview, read_table, run
 
 random.seed(1)
 size = 301
@@ -28,12 +28,17 @@ def draw_picture(reach):
     return picture
 
 
-def check():
+def check(with_dead=False):
     width, slots, way = random.randint(1, 9), random.randint(1, 12), random.choice([1, -1])
-    lamps = draw_lamps(width)
+    lamps, dead = draw_lamps(width), []
+    brightest = len(lamps) - 1
+    if with_dead:
+        # The lamp that says what white is still works, and there's a dead one beyond it.
+        dead = draw_dead(brightest) + [len(lamps)]
+        lamps.append((0, round(lamps[-1][1] + 1.5 * width, 3)))
     swept = [(max(radius - width / 2, 0), radius + width / 2) for _, radius in lamps]
     areas, rim = [outer**2 - inner**2 for inner, outer in swept], swept[-1][1]
-    rig = [f"arm {angle} {radius}" for angle, radius in lamps]
+    rig = [f"arm {angle} {radius}" for angle, radius in lamps] + dead_lines(dead)
     rig += [f"slots {slots}", f"bits {random.randint(4, 8)}", f"lamp-width {width}", "speed 100 450"]
     rig += ["channel-current 1", "current-limit 99", f"turns {'counter' * (way < 0)}clockwise"]
     run("\n".join(rig), draw_picture(rim), "200000 200000", "--frames", "2", "--size", str(size))
@@ -50,7 +55,7 @@ def check():
                 if abs(slot - round(slot)) / slots * math.tau * radius < pixel_width:
                     return None
                 for channel, level in enumerate(rows[int(slot)][3 * at : 3 * at + 3]):
-                    light[channel] += level / top * areas[-1] / areas[at]
+                    light[channel] += level / top * areas[brightest] / areas[at]
         return light
 
     compared = 0
@@ -66,3 +71,5 @@ def check():
 
 for _ in range(60):
     check()
+for _ in range(20):
+    check(with_dead=True)

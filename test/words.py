@@ -3,7 +3,7 @@
 import math, random, subprocess
 from collections import Counter
 from fractions import Fraction
-from outputs import read_table, run
+from outputs import dead_lines, read_table, run
 
 random.seed(1)
 
@@ -70,14 +70,17 @@ def cut(stroke, pen, y):
         return edge(nearest, min(x0, x1) - pen), edge(nearest, max(x0, x1) + pen)
 
 
-def check():
+def check(dead_count=0):
     rings = [Fraction(random.choice([0, 3, 40]))]
     for _ in range(random.randint(5, 40)):
         rings.append(rings[-1] + Fraction(random.choice(["2", "2.5", "7", "16.7"])))
     lamps = [(random.randint(0, 360_000) / 1000, ring) for ring in rings + random.sample(rings, 3)]
     random.shuffle(lamps)
     slots, way = random.randint(60, 700), random.choice([1, -1])
-    rig = [f"arm {angle} {float(radius)}" for angle, radius in lamps]
+    dead = random.sample(range(len(lamps)), dead_count)
+    working = [radius for at, (_, radius) in enumerate(lamps) if at not in dead]
+    rings = sorted(set(working))
+    rig = [f"arm {angle} {float(radius)}" for angle, radius in lamps] + dead_lines(dead)
     rig += [f"slots {slots}", "lamp-width 2", "speed 100 450", "channel-current 1"]
     rig += ["current-limit 99", f"turns {'counter' * (way < 0)}clockwise"]
 
@@ -103,11 +106,15 @@ def check():
     assert summary.endswith(f"words:   line 1 is on the rings {line}"), (rig, picture, summary)
 
     def area(radius):
-        return ((radius + 1) ** 2 - max(radius - 1, 0) ** 2) / [r for _, r in lamps].count(radius)
+        return ((radius + 1) ** 2 - max(radius - 1, 0) ** 2) / working.count(radius)
 
     top, rows = read_table()
     largest = max(map(area, rings))
     for at, (angle, radius) in enumerate(lamps):
+        if at in dead:
+            assert not any(any(row[3 * at : 3 * at + 3]) for row in rows), (rig, picture)
+            continue
+
         covered, done = [0] * slots, -math.inf
         for start, end in sorted(filter(None, (cut(stroke, pen, float(radius)) for stroke in strokes))):
             start, done = max(start, done), max(end, done)
@@ -126,3 +133,5 @@ def check():
 
 outcomes = Counter(check() for _ in range(800))
 assert len(outcomes) == 6 and min(outcomes["set"], outcomes["narrowed"]) > 50, outcomes
+outcomes = Counter(check(dead_count=random.randint(1, 4)) for _ in range(200))
+assert min(outcomes["set"], outcomes["narrowed"]) > 10, outcomes
