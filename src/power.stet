@@ -40,6 +40,12 @@ pub spec fn fits_bits(hardware: Rig, slot: [Levels]) -> Bool {
   }
 }
 
+pub spec fn dead_are_dark(hardware: Rig, slot: [Levels]) -> Bool {
+  slot.size == hardware.lamps.size and every at, lamp in slot {
+    if hardware.lamps[at].is_dead { lamp.red == 0 and lamp.green == 0 and lamp.blue == 0 }
+  }
+}
+
 // A level is less than one level from being in proportion to its light.
 spec fn is_in_proportion(level: Int, light: Int, gain: Int) -> Bool {
   (level * 256 * full_light - light * gain).abs() < 256 * full_light
@@ -56,6 +62,10 @@ pub fn dim(hardware: Rig, slots: [List<Cell>]) -> Dimmed {
   claim every slot in result.slots { fits_bits(hardware, slot) }
   claim if raster.arms_match(hardware.lamps, slots) {
     raster.arms_match(hardware.lamps, result.slots)
+  }
+
+  claim if raster.dead_are_unlit(hardware.lamps, slots) {
+    every slot in result.slots { dead_are_dark(hardware, slot) }
   }
 
   // Every slot is the picture's, at one gain, and any more gain would put some slot over the limit.

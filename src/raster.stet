@@ -42,6 +42,14 @@ pub spec fn arms_match<T: Exact>(lamps: [Lamp], slots: [List<T>]) -> Bool {
   }
 }
 
+pub spec fn dead_are_unlit(lamps: [Lamp], slots: [List<Cell>]) -> Bool {
+  every slot in slots {
+    slot.size == lamps.size and every at, lamp in lamps {
+      if lamp.is_dead { slot[at] == unlit }
+    }
+  }
+}
+
 // Whether these cells show what a lamp of the rig passes on a ring, dimmed by the ring's share.
 pub spec fn is_painted(
   cells: [Cell],
@@ -68,6 +76,7 @@ pub fn render(hardware: Rig, lamp_rings: [Ring], image: Picture) -> List<List<Ce
   claim result.size == hardware.slots
   claim every slot in result { slot.size == hardware.lamps.size }
   claim arms_match(hardware.lamps, result)
+  claim dead_are_unlit(hardware.lamps, result)
 
   // Each working lamp's place in the wiring order has what that lamp paints on its own ring.
   claim every lamp in 0..hardware.lamps.size {
@@ -127,6 +136,10 @@ fn in_wiring_order(
 
   claim lamps_match(hardware.lamps, result)
   claim every cells in result { cells.size <= hardware.slots }
+  claim every lamp, cells in result {
+    if hardware.lamps[lamp].is_dead { cells == List.filled(hardware.slots, unlit) }
+  }
+
   claim every lamp, cells in result {
     hardware.lamps[lamp].is_dead or cells.is_empty() or any index, ring in lamp_rings {
       any at, position in ring.lamps { position == lamp and cells == (old by_ring)[index][at] }

@@ -61,11 +61,12 @@ spec fn has_header_for(hardware: Rig, file: [u8]) -> Bool {
 }
 
 // Whether firmware that plays this file is lit at just the allowed speeds, never draws too much,
-// and paints one picture with opposite arms.
+// leaves dead lamps dark, and paints one picture with opposite arms.
 pub spec fn keeps_rules(hardware: Rig, file: [u8]) -> Bool {
   has_header_for(hardware, file)
     and file.size == header_size + hardware.slots * slot_size(hardware.lamps.size, hardware.bits)
     and (every slot in read_slots(file) { power.is_within_limit(hardware, slot) })
+    and (every slot in read_slots(file) { power.dead_are_dark(hardware, slot) })
     and raster.arms_match(hardware.lamps, read_slots(file))
 }
 
@@ -74,6 +75,7 @@ pub fn encode(hardware: Rig, slots: [List<Levels>]) -> List<u8> {
   proved require every slot in slots { slot.size == hardware.lamps.size }
   proved require every slot in slots { power.is_within_limit(hardware, slot) }
   proved require every slot in slots { power.fits_bits(hardware, slot) }
+  proved require every slot in slots { power.dead_are_dark(hardware, slot) }
   proved require raster.arms_match(hardware.lamps, slots)
 
   claim read_slots(result) == slots
