@@ -24,6 +24,7 @@ Each is plain text, and `#` begins a comment. Lengths are in mm from the hub, wi
 |-|-|
 | `arm ANGLE RADIUS...` | Lamps at these radii. Repeat it, or `strip`, for more arms |
 | `strip ANGLE FIRST PITCH COUNT` | Evenly spaced lamps. A negative pitch runs inward, and on through the hub |
+| `dead N...` | These lamps have burnt out. See below |
 | `lamp-width MM` | How wide a band one lamp lights |
 | `slots N` | Slots in a turn |
 | `speed LOW HIGH` | The allowed range, in rpm |
@@ -47,6 +48,22 @@ Each is plain text, and `#` begins a comment. Lengths are in mm from the hub, wi
 
 **The timings** are the length of each turn in microseconds, with spaces or new lines between them. They only affect the preview and the summary's `motor` line.
 
+## Dead lamps
+A lamp that has burnt out still passes data down the strip, so leave it in the rig and mark it:
+
+    arm 0 25 50 100
+    dead 2
+
+Each N is a lamp's place in the wiring order, counting from 1. The line may come anywhere in the file, and more than once, and a lamp that's named twice counts once. The summary counts them:
+
+    table:   360 slots of 3 lamps (1 dead), in 3,260 bytes
+
+A dead lamp keeps its place in the table, with all three levels 0 in every slot. It gives no light in the preview, and still draws its idle current.
+- **Brightness** is evened out among the working lamps, and is as high as they and the current limit allow. If a single arm's outermost lamp dies, the next can run at full. If a lamp shared its ring, the others there make up for it, and the rest of the picture may be dimmed to match.
+- **Bent words** skip a radius whose lamps are all dead, so that no stroke is lost. That can move them, or leave them too few rings.
+
+It's a mistake if the line has no number, if one isn't a whole number from 1 to the number of lamps in the whole rig, or if no lamp is left working.
+
 ## Bent words
 With a dozen lamps, the strokes of straight text fall between the rings. `over` and `under` put each row of the font on a ring, as in demo/coin.picture:
 
@@ -69,7 +86,7 @@ The summary ends with a line for each, even if it's hidden:
     words:   line 5 is on the rings from 70 to 112 mm, and takes 142.3 degrees
 
 The font, pen, quoting and color are those of `text`. ANGLE is from -360 to 360, ROOM is above 0 and up to 360 degrees, and INNER and OUTER are from 0 to 100,000 mm. Those four have at most three decimals.
-- **Rows.** A ring is a radius with a lamp on any arm. INNER and OUTER each move to the nearest ring, the outer one on a tie, and capitals run between those two. The font's other rows are spread over the rings by count, and tails hang beyond the baseline by up to a third as many rings.
+- **Rows.** A ring is a radius with a working lamp on any arm. INNER and OUTER each move to the nearest ring, the outer one on a tie, and capitals run between those two. The font's other rows are spread over the rings by count, and tails hang beyond the baseline by up to a third as many rings.
 - **Columns** are a sixth of the capitals' height apart, measured halfway up. Each character is followed by a gap of two columns plus PEN. If that all takes more than ROOM, the columns are narrowed to fit, and the pen isn't. The words are centered on ANGLE, leaving out the last gap.
 - **Strokes** are drawn flat and then bent, so an upright one covers the same angles on every ring.
 
@@ -85,11 +102,12 @@ The proofs start from the rig and the picture as they were read. Reading the thr
 - **The table.** The bytes that are saved as the table read back, by the layout in src/slot_table.stet, as exactly the levels that were worked out from that rig and that picture.
 - **Current.** No slot in those bytes draws more than the limit, and the picture is dimmed no further than that needs. The peak that's worked out for the summary is at least what any slot draws.
 - **Speed.** The controller shows a slot exactly when the last turn's speed was allowed and this turn isn't already too slow. A turn is between the header's shortest and longest exactly when its speed is allowed.
-- **The starting angle.** Given the arcs in which the shapes meet a ring, each angle gets the top shape's color once, with no gap or overlap. A lamp's finished slot, at its own place in the wiring order, has the light of just the stretch of its ring that it passes then, at any lamp angle and either way around, and never more than one slot's worth. While the lamps are lit, the controller only ever stays on its slot or moves to the next, and a pulse doesn't change the slot. Finding the arcs, and that no flat shape is left out, are only tested.
+- **The starting angle.** Given the arcs in which the shapes meet a ring, each angle gets the top shape's color once, with no gap or overlap. A working lamp's finished slot, at its own place in the wiring order, has the light of just the stretch of its ring that it passes then, at any lamp angle and either way around, and never more than one slot's worth. While the lamps are lit, the controller only ever stays on its slot or moves to the next, and a pulse doesn't change the slot. Finding the arcs, and that no flat shape is left out, are only tested.
 - **Bent words.** These start from a line's numbers and the font's glyphs. INNER and OUTER move to the nearest rings, and are refused exactly when they're reversed or span fewer than seven. Each row that's used has a ring of its own, in order. In words that are accepted, every end and corner is painted in its column on its row's ring, in the words' color or a later shape's. Nothing is painted outside ROOM, centered on ANGLE, and columns are at least a slot apart. The other rules here hold for them as for any shape. Which rings the rows other than the baseline and the top get, the widths of the columns and the pen, what's painted between the corners, and that words aren't refused needlessly for a tail or their columns are only tested. A very thin pen's light can still round to dark.
-- **Opposite arms.** With an even number of slots, two lamps at one radius on opposite arms have the same levels in the saved table, half a turn apart. With an odd number their slots don't line up, but each still shows just the stretch that it passes.
+- **Opposite arms.** With an even number of slots, two working lamps at one radius on opposite arms have the same levels in the saved table, half a turn apart. With an odd number their slots don't line up, but each still shows just the stretch that it passes.
 - **Upright.** Whatever came before, after three turns at one allowed speed, the next such turn has every slot in its place. In any turn, the slot that's showing is never further from the arm than that turn's tilt plus one slot. That the tilt isn't overstated, that the summary prints the worst one, and how small it stays while the speed changes are only tested.
-- **Even brightness.** Each ring's lamps are dimmed to give the same light for the area of its band. Bands never overlap, lie within their lamps' reach, and are at least as wide as what those lamps alone light. So a ring that overlaps no other has exactly the band that it sweeps. Each color's level is less than one level from being in proportion to its light. That dithering averages this out is only tested. So is how even overlapping lamps look: in the layouts tried, what a lamp sweeps is on average 0.4 to 1.3 times as bright as it should be, and the middle of a strip whose pitch divides the lamps' width is even. A stripe within it can be further off, which the preview shows.
+- **Dead lamps.** In the saved table, a lamp that's marked dead has all three levels 0 in every slot, and its idle current counts toward the limit. Every working lamp has its own place there, and paints its own ring. The rings that brightness and bent words go by have all the working lamps, and no dead one. Which lamps a `dead` line marks, the summary's count and the preview are only tested.
+- **Even brightness.** Each ring's working lamps are dimmed to give the same light for the area of its band, and one ring's aren't dimmed at all, except for the current limit. Bands never overlap, lie within their lamps' reach, and are at least as wide as what those lamps alone light. So a ring that overlaps no other has exactly the band that it sweeps. Each color's level is less than one level from being in proportion to its light. That dithering averages this out is only tested. So is how even overlapping lamps look: in the layouts tried, what a lamp sweeps is on average 0.4 to 1.3 times as bright as it should be, and the middle of a strip whose pitch divides the lamps' width is even. A stripe within it can be further off, which the preview shows.
 - **Your files.** Nothing is saved until all three inputs have been read without a mistake, or to a file that hasn't first been found to be none of them. The messages and their line numbers, that the preview doesn't replace the table, and that a failing disk leaves each output whole are only tested.
 
 ## What's only tested
