@@ -98,17 +98,21 @@ The file's layout is at the top of src/slot_table.stet. Levels are proportional 
 The preview assumes firmware that works as src/controller.stet does. At each pulse it predicts the next turn's length, and sets a pace that ends the table just as the next pulse is due. It's dark until it has measured a turn, after a turn outside the allowed range, and as soon as a turn has taken too long.
 
 ## What's proved
-The proofs start from the rig and the picture as they were read. Reading the three files is only tested.
-- **The table.** The bytes that are saved as the table read back, by the layout in src/slot_table.stet, as exactly the levels that were worked out from that rig and that picture.
-- **Current.** No slot in those bytes draws more than the limit, and the picture is dimmed no further than that needs. The peak that's worked out for the summary is at least what any slot draws.
-- **Speed.** The controller shows a slot exactly when the last turn's speed was allowed and this turn isn't already too slow. A turn is between the header's shortest and longest exactly when its speed is allowed.
-- **The starting angle.** Given the arcs in which the shapes meet a ring, each angle gets the top shape's color once, with no gap or overlap. A working lamp's finished slot, at its own place in the wiring order, has the light of just the stretch of its ring that it passes then, at any lamp angle and either way around, and never more than one slot's worth. While the lamps are lit, the controller only ever stays on its slot or moves to the next, and a pulse doesn't change the slot. Finding the arcs, and that no flat shape is left out, are only tested.
-- **Bent words.** These start from a line's numbers and the font's glyphs. INNER and OUTER move to the nearest rings, and are refused exactly when they're reversed or span fewer than seven. Each row that's used has a ring of its own, in order. In words that are accepted, every end and corner is painted in its column on its row's ring, in the words' color or a later shape's. Nothing is painted outside ROOM, centered on ANGLE, and columns are at least a slot apart. The other rules here hold for them as for any shape. Which rings the rows other than the baseline and the top get, the widths of the columns and the pen, what's painted between the corners, and that words aren't refused needlessly for a tail or their columns are only tested. A very thin pen's light can still round to dark.
+The proofs start from the rig and the picture as they were read. Reading the three files, printing the summary and drawing the preview are only tested. The rules about speed and staying upright are proved of src/controller.stet, so they hold only for firmware that works as it does.
+- **The table.** The saved bytes read back, by the layout in src/slot_table.stet, as exactly the levels that were worked out from that rig and that picture.
+- **Current.** No slot in the saved table draws more than the limit, and the picture is dimmed no further than that needs. The peak that's worked out for the summary is at least what any slot draws.
+- **Speed.** The lamps are lit exactly when the last turn's speed was allowed and this turn isn't already too slow. So the first turn that's too fast is still lit. The table's header allows exactly the turns whose speed the rig allows.
+- **No gap or doubled slot.** Each angle of a ring gets the top shape's color once, even across the starting angle. In each slot, a working lamp has the light of just the stretch that it passes then, at any lamp angle and either way around. While the lamps are lit, the controller stays on its slot or moves to the next, and a pulse doesn't change the slot. Finding where each shape meets a ring, and that no circle, polygon, line or straight text is left out, are only tested.
 - **Opposite arms.** With an even number of slots, two working lamps at one radius on opposite arms have the same levels in the saved table, half a turn apart. With an odd number their slots don't line up, but each still shows just the stretch that it passes.
-- **Upright.** Whatever came before, after three turns at one allowed speed, the next such turn has every slot in its place. In any turn, the slot that's showing is never further from the arm than that turn's tilt plus one slot. That the tilt isn't overstated, that the summary prints the worst one, and how small it stays while the speed changes are only tested.
-- **Dead lamps.** In the saved table, a lamp that's marked dead has all three levels 0 in every slot, and its idle current counts toward the limit. Every working lamp has its own place there, and paints its own ring. The rings that brightness and bent words go by have all the working lamps, and no dead one. Which lamps a `dead` line marks, the summary's count and the preview are only tested.
-- **Even brightness.** Each ring's working lamps are dimmed to give the same light for the area of its band, and one ring's aren't dimmed at all, except for the current limit. Bands never overlap, lie within their lamps' reach, and are at least as wide as what those lamps alone light. So a ring that overlaps no other has exactly the band that it sweeps. Each color's level is less than one level from being in proportion to its light. That dithering averages this out is only tested. So is how even overlapping lamps look: in the layouts tried, what a lamp sweeps is on average 0.4 to 1.3 times as bright as it should be, and the middle of a strip whose pitch divides the lamps' width is even. A stripe within it can be further off, which the preview shows.
-- **Your files.** Nothing is saved until all three inputs have been read without a mistake, or to a file that hasn't first been found to be none of them. The messages and their line numbers, that the preview doesn't replace the table, and that a failing disk leaves each output whole are only tested.
+- **Upright.** Whatever came before, after three turns at one allowed speed, the next such turn has every slot in its place. In any turn, the picture leans by no more than the tilt that's worked out for that turn, plus one slot. That the tilt isn't overstated, and how small it stays while the speed changes, are only tested.
+- **Dead lamps.** In the saved table, a dead lamp has all three levels 0 in every slot, and its idle current counts toward the limit. Every working lamp keeps its place, and paints its own ring. Brightness and bent words go by all the working lamps, and by no dead one. Which lamps a `dead` line marks is only tested.
+- **Even brightness.** Each ring has a band of the disk to light, and its working lamps are dimmed so that every band gets the same light for its area. One ring is dimmed only by the current limit. Bands never overlap, lie within their lamps' reach, and are at least as wide as what those lamps alone light. So a ring that overlaps no other has exactly the band that it sweeps.
+  - Each level is less than one level from the exact amount. With few bits that's a large error, and that dithering averages it out is only tested.
+  - How even overlapping lamps look is only tested. In the layouts tried, what a lamp sweeps is on average 0.4 to 1.3 times as bright as it should be, and the middle of a strip is even if its pitch divides the lamps' width. Stripes can be further off, which the preview shows.
+- **Bent words.** INNER and OUTER move to the nearest rings, and are refused exactly when they're reversed or span fewer than seven. Each row that's used has a ring of its own, in order. In words that are accepted, every end and corner is painted in its column on its row's ring, unless a later shape hides it. The strokes stay within ROOM, centered on ANGLE, and columns are at least a slot apart. The other rules here hold for them as for any shape.
+  - What's painted can still round to dark, with a thin pen, a dim color or few bits. With `bits 1`, even a 3 mm pen can lose a dot on demo/dozen.rig.
+  - These are only tested: that the strokes go into the picture in the words' color and with nothing added, which rings the rows other than the baseline and the top get, the widths of the columns and the pen, what's painted between the corners, and that words aren't refused needlessly for a tail or their columns.
+- **Your files.** Nothing is saved until all three inputs have been read without a mistake. Each output is checked not to be one of the inputs before it's saved. That the preview doesn't replace the table, and that a failing disk leaves each output whole, are only tested.
 
 ## What's only tested
 Besides what's named above, the geometry is compared with plain point-by-point versions, and brightness with a model that knows nothing of the bands. The lettering, the colors and the preview are tested too. Scripts in test/ read the built program's table and PNG back with a separate reader, check drawn rigs' tables against the numbers in their rig files, check bent words against a plain model, and check their previews against their tables.
