@@ -34,3 +34,32 @@ Two refusals are needless, but harmless. `--table /dev/null --preview /dev/null`
 - **Odd text:** commas, signs, exponents, `nan`, the tiniest and largest numbers, odd `dead` lines, a byte-order mark with CR LF, and a rig that's cut short, doubled or given as the picture.
 - **Files:** hard, soft and dangling links, folders, pipes, a full device, appending to standard output, the table piped back in as a rig, and six runs writing the same outputs at once.
 - **Size:** 65,535 lamps in 1,024 slots (6 s, 5 GB), 65,535 slots, a polygon of 500,000 corners, a line through 100,000 points, 2,000 frames and `--size 12000`. The slowest was a million turns, at 18 s.
+
+## 2027-01-09, a second look at the same program (b0a4d94)
+One new bug, which is rare but gives a wrong picture with no warning. The bug above is still open. Nothing panicked or lost a file.
+
+### Bug: a polygon that ends almost where it began can gain or lose an arc
+Scripts often close an outline by going a full turn, so the last corner differs from the first only in its last digits. It goes wrong for some such corners that lie on a ring, as when a shape is sized to the outermost lamp. Use demo/dozen.rig and demo/steady.timings with either of these one-line pictures. The corner is 126 mm from the hub, on lamp 12's ring.
+
+    polygon 49.63668060845986 115.81105274615953  0 0  100 0  49.63668060845984 115.81105274615955
+
+    polygon 49.63668060845986 115.81105274615953  0 200  200 200  200 0  100 0  49.63668060845984 115.81105274615955
+
+**The right answer.** The first is a triangle that touches that ring only at its tip, so lamp 12 should be dark in every slot. The second covers the ring from 23.2 to 90 degrees, so lamp 12 should be at 255 in slots 24 to 43, counting from 0. An exact point-in-polygon check agrees. The program gives those answers too if the last corner is left out, or if the numbers are rounded to 12 decimals.
+
+**What it did.** For the first, lamp 12 is lit in slots 23 to 44, nearly all at 250 or 251. That's a white arc of 21 degrees, or 46 mm, outside the triangle. Its current also dims the whole picture, to "98% brightness". For the second, lamp 12 is 0 in slots 23 to 43, which leaves a gap of 21 degrees in a filled shape. Both exit with 0.
+
+**How often.** Of 19,440 regular polygons that Python printed in full, each with its corners on a ring of that rig and turned by a whole number of degrees, 56 changed when the closing corner was left out. Stars go wrong too. The longest false arc seen was 25 degrees, on demo/fan.rig.
+
+### For the owner to decide
+README.md or NOTES.md allows each of these, and each run exits with 0 and no warning.
+1. **With some slot counts, dithering puts all of a dim ring's light on one side.** On demo/fan.rig with `slots 1000` and `bits 1`, `color 202020` and `circle 0 0 300` light lamp 96 in 14 slots, with a dark stretch of 262 degrees. Spread evenly, they'd be 26 degrees apart. Over three dim grays, the worst gap was 12 times the even one with 1,000 slots, 7 times with 512, 5 with 1,024, and under 2 with 256 or 500.
+2. **Rings that almost coincide count as separate rows for bent words.** Add `strip 180 49.1 7 12` to demo/dozen.rig, and `over 3 0 160 70 91 "BEES"` is accepted. Its rows run together in pairs, so each E loses a gap and the B looks like an O. With 49 in place of 49.1, it's refused for having only four rings.
+3. **One stop or one false pulse hides the tilt of the whole run.** The summary says "within 180.0 degrees of upright" for twenty turns of 50000 and then one of 2000000, though only the start of that last turn is lit.
+
+### What was tried
+- **Corners off the grid:** about 21,000 regular polygons and a few stars with their corners on rings, each with and without its closing corner.
+- **The motor:** 400 drawn runs with jitter, missed and false pulses and stalls, in both directions, against a separate model of the controller. The count of lit turns and the tilt matched, and so did the preview, to within a pixel or two at edges.
+- **Brightness:** 25 layouts, with strips mounted off center through the hub, unequal arms, and three or four arms at almost the same radii. What a lamp sweeps was 0.79 to 1.09 times as bright as the median lamp's, which is within what README.md says.
+- **The command line:** options reordered, repeated, empty and out of range, closed streams, /dev/stdin as an input that an output would replace, long and non-UTF-8 names, and the outputs' permissions.
+- **Size,** on 1,024 lamps in 8,192 slots: an hour of jittery turns, 100,000 nested circles, 262,144 colored squares, a star of 100,000 corners and 120,000 letters each took under 4 s. The slowest was 1,200 frames, at 60 s even with `--size 64`.
