@@ -425,3 +425,47 @@ test "bent words are set on the rings that still have a working lamp" with scena
     expect with_twin.stdout.contains("on the rings from 84 to 126 mm")
   })
 }
+
+// The rig is these lines and then the settings that they leave out.
+fn run_picture(lines: Str, picture: Str) -> CommandResult {
+  run_words("{lines}\nspeed 900 1800\nchannel-current 20\ncurrent-limit 2000\n", picture)
+}
+
+// One lamp's red level in each slot of a saved table that has 8 bits.
+fn reds(lamp: Int, lamps: Int) -> List<u8> {
+  (read_file_bytes("out") else panic("there's no table"))[20..].chunks(3 * lamps)
+    .map(slot => slot[3 * lamp])
+}
+
+// These two corners are on the one lamp's ring, and differ only in their last digits.
+const one_ring = "arm 0 126\nlamp-width 7\nslots 360"
+const first_corner = "49.63668060845986 115.81105274615953"
+const last_corner = "49.63668060845984 115.81105274615955"
+
+test "an outline that ends almost where it began gains no arc" with scenarios {
+  with_tool(() => {
+    expect run_picture(one_ring, "polygon {first_corner}  0 0  100 0  {last_corner}") == steady_run(
+      "360 slots of 1 lamp, in 1,100 bytes",
+      "at most 0 of 2000 mA, at 100% brightness",
+    )
+  })
+}
+
+test "an outline that ends almost where it began loses no arc" with scenarios {
+  with_tool(() => {
+    picture = """
+      polygon {first_corner}  0 200  200 200  200 0  100 0  {last_corner}
+      color 000000
+      polygon 0 0  200 240  200 -50
+      """
+    expect run_picture(one_ring, picture) == steady_run(
+      "360 slots of 1 lamp, in 1,100 bytes",
+      "at most 60 of 2000 mA, at 100% brightness",
+    )
+    for slot, red in reds(0, 1) {
+      if slot != 23 and slot != 39 {
+        expect red == if 24 <= slot <= 38 { 255 } else { 0 }
+      }
+    }
+  })
+}
