@@ -1,3 +1,4 @@
+import random
 import ./arcs { degree }
 
 fn at(x: F64, y: F64) -> Point { Point { x, y } }
@@ -74,8 +75,7 @@ test "a circle has the points near its center" (
   expect_same([shape], ring, p => is_within((p.x - F64(x)).hypot(p.y - F64(y)), F64(size)))
 }
 
-test "a polygon has the points that it winds around" (corners: Corners, ring: Radius) {
-  points = points_of(corners)
+fn expect_polygon(points: [Point], ring: Radius) {
   expect_same([polygon(points)], ring, p => {
     var windings = 0
     for i, a in points {
@@ -90,8 +90,7 @@ test "a polygon has the points that it winds around" (corners: Corners, ring: Ra
   })
 }
 
-test "a stroke has the points near its path" (corners: Corners, width: Radius, ring: Radius) {
-  points = points_of(corners)
+fn expect_stroke(points: [Point], width: Radius, ring: Radius) {
   expect_same(stroke(points, F64(width)), ring, p => {
     var nearest = F64.infinity()
     for i, a in points {
@@ -100,4 +99,45 @@ test "a stroke has the points near its path" (corners: Corners, width: Radius, r
 
     is_within(nearest, F64(width) / 2.0)
   })
+}
+
+test "a polygon has the points that it winds around" (corners: Corners, ring: Radius) {
+  expect_polygon(points_of(corners), ring)
+}
+
+test "a stroke has the points near its path" (corners: Corners, width: Radius, ring: Radius) {
+  expect_stroke(points_of(corners), width, ring)
+}
+
+// Returns a path that stops at a few places, most of them on the ring. Each stop is up to eight
+// corners, which are anything from a millionth of the radius apart down to their last digits.
+fn crowded_path(edit rng: random.Rng, ring: Radius) -> List<Point> {
+  var points = List<Point>()
+  for _ in 0..=rng.below(4) {
+    distance = F64(ring) * [1.0, 1.0, 1.0, 1.0, 0.0, 0.5, 2.0][rng.below(7)]
+    bearing = F64(rng.below(360)).to_radians()
+    spread = [4e-16, 1e-15, 1e-15, 2e-15, 1e-14, 1e-10, 1e-6][rng.below(7)]
+    for _ in 0..=rng.below(8) {
+      radians = bearing + spread * rng.float()
+      radius = distance + F64(ring) * spread * (rng.float() - 0.5) / 4.0
+      points.push(at(radius * radians.sin(), radius * radians.cos()))
+    }
+  }
+
+  // The path may begin and end in the middle of a stop.
+  first = rng.below(points.size)
+  points[first..] + points[..first]
+}
+
+test "a shape has its own points, however close together its corners are" (
+  seed: u32,
+  width: Radius,
+  ring: Radius,
+) {
+  var rng = random.new(seed)
+  for _ in 0..100 {
+    points = crowded_path(edit rng, ring)
+    expect_polygon(points, ring)
+    expect_stroke(points, width, ring)
+  }
 }
