@@ -19,6 +19,7 @@ SPEC.md is a brief, so these were decided here.
 10. Every rule for other shapes holds for bent words, across the starting angle, on every arm, and whichever way the arm turns.
 11. A dead lamp is dark in every slot.
 12. Every working lamp keeps its place in the table, and goes on painting the picture.
+13. A shape lights only the arcs that it covers, and all of them, however close together its corners are.
 
 ## Other rules
 - A lamp sees only the circle that its center follows, so a shape that lies between two lamps' rings isn't shown, and there's no warning.

@@ -115,7 +115,7 @@ The proofs start from the rig and the picture as they were read. Reading the thr
 - **Your files.** Nothing is saved until all three inputs have been read without a mistake. Each output is checked not to be one of the inputs before it's saved. That the preview doesn't replace the table, and that a failing disk leaves each output whole, are only tested.
 
 ## What's only tested
-Besides what's named above, the geometry is compared with plain point-by-point versions, and brightness with a model that knows nothing of the bands. The lettering, the colors and the preview are tested too. Scripts in test/ read the built program's table and PNG back with a separate reader, check drawn rigs' tables against the numbers in their rig files, check bent words against a plain model, and check their previews against their tables.
+Besides what's named above, the geometry is compared with plain point-by-point versions, even with corners that differ only in their last digits, and brightness with a model that knows nothing of the bands. The lettering, the colors and the preview are tested too. Scripts in test/ read the built program's table and PNG back with a separate reader, check drawn rigs' tables against the numbers in their rig files, check bent words against a plain model, and check their previews against their tables.
 
 Indexes, sums and ranges that aren't proved safe are checked at run time, and the proofs say nothing about a run that such a check stops. No real firmware has been tried.
 

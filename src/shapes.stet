@@ -24,13 +24,13 @@ type Edge {
   from: Corner,
   to: Corner,
   foot: Point,
-  direction: Point,  // one millimeter along the edge
-  clearance: F64,    // from the hub to the foot
-  passes_foot: Bool,
+  direction: Point,    // one millimeter along the edge
+  clearance: F64,      // from the hub to the foot
   is_clockwise: Bool,  // as seen from the hub
 }
 
-type Corner { distance: F64, angle: Angle }
+// `along` is how far past its edge's foot the corner is.
+type Corner { distance: F64, angle: Angle, along: F64 }
 
 pub fn circle(center: Point, radius: F64) -> Shape {
   distance = center.distance()
@@ -82,12 +82,11 @@ fn Edge.between(from: Point, to: Point) -> Edge? {
   direction = try direction_between(from, to)
   side = from.y * direction.x - from.x * direction.y
   Edge {
-    from: Corner { distance: from.distance(), angle: from.angle() },
-    to: Corner { distance: to.distance(), angle: to.angle() },
+    from: Corner { distance: from.distance(), angle: from.angle(), along: dot(from, direction) },
+    to: Corner { distance: to.distance(), angle: to.angle(), along: dot(to, direction) },
     foot: Point { x: -side * direction.y, y: side * direction.x },
     direction,
     clearance: side.abs(),
-    passes_foot: dot(from, direction) < 0.0 < dot(to, direction),
     is_clockwise: side > 0.0,
   }
 }
@@ -96,7 +95,7 @@ fn dot(a: Point, b: Point) -> F64 { a.x * b.x + a.y * b.y }
 
 fn Edge.nearest(self) -> F64 {
   nearer_end = min(@from.distance, @to.distance)
-  if @passes_foot { min(@clearance, nearer_end) } else { nearer_end }
+  if @from.along < 0.0 < @to.along { min(@clearance, nearer_end) } else { nearer_end }
 }
 
 // Returns 1 if going from one angle to another along this edge passes the starting angle clockwise,
@@ -107,10 +106,15 @@ fn Edge.passes_of_start(self, from: Angle, to: Angle) -> Int {
   if to - from < least { 1 } else if to - from >= least + full_turn { -1 } else { 0 }
 }
 
-// Returns the angle at which the edge's line enters the ring, if `way` is -1, or leaves it, if 1.
+// Returns the angle at which the edge enters the ring, if `way` is -1, or leaves it, if 1.
 fn Edge.crossing(self, radius: F64, way: F64) -> Angle {
   // For a line that only touches the ring, rounding can take this square just below zero.
   along = way * max((radius - @clearance) * (radius + @clearance), 0.0).sqrt()
+
+  // When a corner is all but on the ring, rounding may have judged it to be on the wrong side. The
+  // line then crosses beyond the edge, perhaps far around the ring, so the corner is the crossing.
+  if along <= @from.along { return @from.angle }
+  if along >= @to.along { return @to.angle }
   Point { x: @foot.x + along * @direction.x, y: @foot.y + along * @direction.y }.angle()
 }
 
