@@ -469,3 +469,37 @@ test "an outline that ends almost where it began loses no arc" with scenarios {
     }
   })
 }
+
+fn dead_in_strip(pitch: Str) -> Text { "strip 0 50 {pitch} 40\ndead 15\nlamp-width 5\nslots 360" }
+
+test "the lamps beside a dead one take over its band, when they only just meet" with scenarios {
+  with_tool(() => {
+    rig_lines = "{dead_in_strip("2.5")}\narm 0 200"
+    expect run_picture(rig_lines, "circle 0 0 83\ncolor 000000\ncircle 0 0 81") == steady_run(
+      "360 slots of 41 lamps (1 dead), in 44,300 bytes",
+      "at most 18.824 of 2000 mA, at 100% brightness",
+    )
+    expect levels_used(41)[13] == [79, 80]
+  })
+}
+
+test "the lamps beside a dead one take what they can reach, when they don't meet" with scenarios {
+  with_tool(() => {
+    rig_lines = "{dead_in_strip("3.5")}\narm 0 200"
+    expect run_picture(rig_lines, "circle 0 0 104\ncolor 000000\ncircle 0 0 97") == steady_run(
+      "360 slots of 41 lamps (1 dead), in 44,300 bytes",
+      "at most 26.118 of 2000 mA, at 100% brightness",
+    )
+    expect levels_used(41)[15] == [110, 111]
+  })
+}
+
+test "a white disk has no gray ring beside a dead lamp" with scenarios {
+  with_tool(() => {
+    // Their bands are 81.25 to 85 and 85 to 88.75 mm. The outermost lamp's, 146.25 to 148.85 mm, is
+    // at 255.
+    rig_lines = "{dead_in_strip("2.5")}\nspeed 900 1800\nchannel-current 20\ncurrent-limit 2400"
+    expect run_words(rig_lines, "circle 0 0 200").stdout.contains("at 100% brightness")
+    expect levels_used(40)[13..16] == [[207, 208], [0], [216, 217]]
+  })
+}
