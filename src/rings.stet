@@ -45,6 +45,15 @@ spec fn is_even(ring: Ring, unit_area: F64) -> Bool {
   (ring.share * F64(ring.lamps.size) * unit_area / area - 1.0).abs() <= 1e-12
 }
 
+// Whether lamps overlap all the way from one radius out to another, counting the dead ones.
+spec fn is_one_run(hardware: Rig, from: Int, to: Int) -> Bool {
+  every lamp in hardware.lamps {
+    if from <= lamp.radius < to {
+      any next in hardware.lamps { 0 < next.radius - lamp.radius < hardware.lamp_width }
+    }
+  }
+}
+
 // Returns the rings from the hub outward.
 pub fn of(hardware: Rig) -> List<Ring> {
   // Every working lamp is on one ring, with all the others at its radius.
@@ -64,6 +73,16 @@ pub fn of(hardware: Rig) -> List<Ring> {
     result.map(ring => bands.Length(ring.radius * bands.per_micrometer)),
     hardware.lamp_width * bands.per_micrometer / 2,
   )
+
+  // Inside a run, each ring takes all that it can reach, up to halfway to the next working one.
+  claim every at in 1..result.size {
+    (below, above) = (result[at - 1], result[at])
+    if is_one_run(hardware, below.radius, above.radius) {
+      taken = min(above.radius - below.radius, hardware.lamp_width) * bands.per_micrometer / 2
+      below.band.outer == below.radius * bands.per_micrometer + taken
+        and above.band.inner == above.radius * bands.per_micrometer - taken
+    }
+  }
 
   claim are_even(result)
 

@@ -151,3 +151,47 @@ test "however lamps overlap, none is far from even" (first: u8, spacings: Spacin
   radii = spaced(first, spacings.map(spacing => spacing.gap))
   expect brightness(radii).all(seen => 0.4 <= seen <= 1.3)
 }
+
+type Strip = List<(Spacing, Bool)> where it.size <= 40
+
+test "only the bands that face a gap in a run differ from those with the dead lamps taken out" (
+  first: u8,
+  others: Strip,
+  first_working: u8,
+) {
+  radii = spaced(first, others.map(((spacing, _)) => spacing.gap))
+  var whole = "", without_dead = ""
+  for at, radius in reverse radii {
+    line = "arm 0 {source.show_thousandths(10 * radius)}\n"
+    whole.add(line)
+    if at != first_working % radii.size and (at == 0 or others[at - 1].1) {
+      whole.add("dead {radii.size - at}\n")
+    } else {
+      without_dead.add(line)
+    }
+  }
+
+  var expected = rings_for(without_dead).map(ring => (ring.radius / 10, ring.band))
+  for at in 1..expected.size {
+    (below, above) = (expected[at - 1].0, expected[at].0)
+    if every place in below..above { radii.any(radius => (radius - place).abs() < 100) } {
+      halfway = 5000 * (below + above)
+      expected[at - 1].1.outer = min(10_000 * (below + 100), halfway)
+      expected[at].1.inner = max(10_000 * (above - 100), halfway)
+    }
+  }
+
+  expect rings_for(whole).map(ring => (ring.radius / 10, ring.band)) == expected
+}
+
+test "a strip is even beside its dead lamps, as far as their neighbors reach" {
+  (pitch, dead) = (each(50, 70, 100, 140, 199), each("15", "15 16", "15 16 17 18", "15 17"))
+  rings = rings_for("strip 0 20 {source.show_thousandths(10 * pitch)} 40\ndead {dead}")
+
+  // Between the first lamp and the last, all that any lamp sweeps is in the band of one.
+  for step in 0..39 * pitch {
+    place = 20.005 + F64(step) / 100.0
+    is_swept = rings.any(ring => (rig.millimeters(ring.radius) - place).abs() < 1.0)
+    expect rings.count(ring => ring.inner() <= place < ring.outer()) == Int(is_swept)
+  }
+}
