@@ -1,10 +1,7 @@
 # Notes
 
 ## Open questions about the spec
-SPEC.md is a brief, so these were decided here.
-- **Do bent words still use a ring whose lamps are all dead?** No, since a stroke there would be lost, against rule 8. They're set on the rings that are left. So a dead lamp can move them, or have them refused for too few rings or for a tail.
-- **What if a dead lamp shared its ring, as with one on the opposite arm?** The others light the whole ring, to keep rule 6. If that takes more than they can give, the rest of the picture is dimmed to match, by half if one of the outermost pair dies. Rule 4 is taken to be about working lamps, since rules 11 and 12 leave no other way.
-- **Does the preview zoom in when the outermost lamp dies?** No. The disk keeps its size and the dead ring is black, so previews from before and after line up.
+None.
 
 ## Rules that must always hold
 1. No slot draws more than the current limit.
@@ -20,12 +17,13 @@ SPEC.md is a brief, so these were decided here.
 11. A dead lamp is dark in every slot.
 12. Every working lamp keeps its place in the table, and goes on painting the picture.
 13. A shape lights only the arcs that it covers, and all of them, however close together its corners are.
+14. One color looks even, all the way around a ring, and beside a dead lamp as far as its neighbors reach.
 
 ## Other rules
 - A lamp sees only the circle that its center follows, so a shape that lies between two lamps' rings isn't shown, and there's no warning.
 - A slot that a shape only partly covers gets that part of its light.
 - A lamp's brightness goes by the area that it alone has to light. Lamps at one radius share it, and so do lamps that overlap. The dark between lamps that don't touch isn't made up for.
-- Working lamps are dimmed as if the dead ones weren't there, so lamps that overlap a dead one take over what they can reach of its band.
+- A run is a chain of lamps, dead or not, each less than a lamp's width from the next. Lamps that only touch aren't in one run. Apart from the edges that face a gap inside a run, bands are what they'd be if the dead lamps weren't there.
 - Where lamps overlap, their light fades out over a lamp's width at the edge of the group, and falls to about 0.4 at the hub. If their pitch doesn't divide their width, they leave stripes, one up to twice as bright as the next. None of that is made up for. The preview shows it all, except that nothing in it is brighter than white.
 - Light that falls between two levels is dithered around the ring, so a dim color with few bits is lit in only some slots. Light is kept in 32,768ths of full, so a very dim color close to the hub can round to dark.
 - With an odd number of slots, opposite arms are half a slot out of step, so their edges are shaded differently.
@@ -45,6 +43,7 @@ SPEC.md is a brief, so these were decided here.
 - A rig is refused if its dark lamps alone are over the limit, if a slot would last under 2 microseconds at its top speed, or if no whole number of microseconds is an allowed turn. Those are reported at the `idle-current`, `slots` and `speed` lines. Only something that was left out has no line.
 - A `dead` line is checked against the number of lamps once the whole rig has been read, so a mistake on a later line, or a rig with no lamps, may be reported first.
 - A rig's numbers have at most three decimals, and none is rounded. Lengths go up to 100 m, currents to 1,000 A and speeds to 1,000,000 rpm.
+- The preview's disk keeps its size when the outermost lamp dies, and the dead ring is black.
 - In the preview, every turn counts equally, however long it is, and dark turns dim their frame. That includes the first, which is always dark. White is the most that the working lamps could show evenly with no current limit.
 - A byte that isn't UTF-8 is a mistake on its line, even in a comment. So is a CR in the middle of a comment, since lines end with LF or CR LF.
 - Nothing is written if an input has a mistake, or if an output is one of the inputs. Each output is replaced whole. The table is written first, and stays if the preview then can't be written.

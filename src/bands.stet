@@ -65,6 +65,38 @@ pub fn of(radii: [Length], reach: Length) -> List<Band> {
   bands
 }
 
+// Where only dead lamps join two groups, the ends that face each other aren't rims, so they aren't
+// cut back. `is_joined[at]` says whether lamps overlap all the way from that ring to the next.
+pub fn fill_gaps(bands: [Band], radii: [Length], reach: Length, is_joined: [Bool]) -> List<Band> {
+  proved require are_rising(radii) and are_fair(bands, radii, reach)
+  proved require is_joined.size == radii.size - 1
+  proved require every radius in radii { radius % per_micrometer == 0 }
+
+  claim are_fair(result, radii, reach)
+  claim every at in 1..radii.size {
+    if is_joined[at - 1] {
+      taken = min((radii[at] - radii[at - 1]) / 2, reach)
+      result[at - 1].outer == radii[at - 1] + taken and result[at].inner == radii[at] - taken
+    }
+  }
+
+  List.filled_by(radii.size, at => {
+    radius = radii[at]
+    Band {
+      inner: if at > 0 and is_joined[at - 1] {
+        radius - min((radius - radii[at - 1]) / 2, reach)
+      } else {
+        bands[at].inner
+      },
+      outer: if at < is_joined.size and is_joined[at] {
+        radius + min((radii[at + 1] - radius) / 2, reach)
+      } else {
+        bands[at].outer
+      },
+    }
+  })
+}
+
 // In a group of overlapping lamps, the two at the ends have no neighbor to share their far sides
 // with. If they had to light all of that, they would be bright rims, and the rest would be dimmed
 // to match. So their far sides are cut back until their bands are no wider than the group's

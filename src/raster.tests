@@ -1,8 +1,15 @@
 import ./drawing
 
+fn rig_with(lines: Str) -> Rig {
+  rig.parse("lamp-width 2\nspeed 1 9\nchannel-current 1\ncurrent-limit 1\n{lines}")
+}
+
 fn render_text(rig_lines: Str, picture_text: Str) -> List<List<Cell>> {
-  hardware = rig.parse("lamp-width 2\nspeed 1 9\nchannel-current 1\ncurrent-limit 1\n{rig_lines}")
-  lamp_rings = rings.of(hardware)
+  hardware = rig_with(rig_lines)
+  render_rings(hardware, rings.of(hardware), picture_text)
+}
+
+fn render_rings(hardware: Rig, lamp_rings: [Ring], picture_text: Str) -> List<List<Cell>> {
   image = drawing.parse(picture_text, lamp_rings, hardware.slots).picture
   render(hardware, lamp_rings, image)
 }
@@ -91,7 +98,7 @@ test "each slot has the average of what its lamp passes" (
 type Radius = Int where 0 <= it <= 8
 type Lamps = List<(Degrees, Radius, Bool)> where it.size <= 8
 
-test "working lamps have the cells that they'd have with the dead ones taken out" (
+test "but for their shares, working lamps paint as they would with the dead ones taken out" (
   others: Lamps,
   count: FewSlots,
   x: Coordinate,
@@ -106,7 +113,10 @@ test "working lamps have the cells that they'd have with the dead ones taken out
   }
 
   picture_text = "circle 0 0 99\ncolor 4080ff\ncircle {x} 3 17"
-  expected = render_text(without_dead, picture_text)
+  shares = rings.of(rig_with(whole)).map(ring => ring.share)
+  var lamp_rings = rings.of(rig_with(without_dead))
+  for at, share in shares { lamp_rings[at].share = share }
+  expected = render_rings(rig_with(without_dead), lamp_rings, picture_text)
   for slot, cells in render_text(whole, picture_text) {
     var working = List<Cell>()
     for at, (_, _, is_dead) in lamps {

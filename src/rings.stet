@@ -2,8 +2,8 @@
 //
 // A lamp spreads its light over the band that it sweeps, and near the hub that band is small. So a
 // lamp's share of full brightness is in proportion to its band's area, and lamps that follow the
-// same ring split its share. Dead lamps are on no ring, so the working ones are dimmed, and bent
-// words are set, as if they weren't there.
+// same ring split its share. Dead lamps are on no ring, so bent words are set as if they weren't
+// there. But where they leave a gap among overlapping lamps, the rings beside it take it over.
 import ./bands { Band }
 import ./rig { Lamp, Micrometers, Rig }
 
@@ -88,7 +88,9 @@ pub fn of(hardware: Rig) -> List<Ring> {
 
   groups = group_by_radius(hardware.lamps)
   radii = groups.map(group => bands.Length(hardware.lamps[group[0]].radius * bands.per_micrometer))
-  ring_bands = bands.of(radii, hardware.lamp_width * bands.per_micrometer / 2)
+  reach = hardware.lamp_width * bands.per_micrometer / 2
+  is_joined = joined_to_next(hardware, groups.map(group => hardware.lamps[group[0]].radius))
+  ring_bands = bands.fill_gaps(bands.of(radii, reach), radii, reach, is_joined)
   unshared = List.filled_by(groups.size, at => {
     Ring {
       radius: hardware.lamps[groups[at][0]].radius,
@@ -123,6 +125,22 @@ fn group_by_radius(lamps: [Lamp]) -> List<List<Size>> {
   var groups = positions.group_by(at => lamps[at].radius).values()
   groups.sort_by_int(group => lamps[group[0]].radius)
   groups
+}
+
+// Returns whether each of these radii, but the last, is in one run with the next.
+fn joined_to_next(hardware: Rig, radii: [Micrometers]) -> List<Bool> {
+  proved require radii.size > 0
+
+  claim result.size == radii.size - 1
+  claim every at, is_joined in result {
+    if is_one_run(hardware, radii[at], radii[at + 1]) { is_joined }
+  }
+
+  all = hardware.lamps.map(lamp => lamp.radius).sorted()
+  places = radii.map(radius => all.partition_point(other => other < radius))
+  List.filled_by(radii.size - 1, ring => {
+    every at in places[ring]..places[ring + 1] { all[at + 1] - all[at] < hardware.lamp_width }
+  })
 }
 
 fn with_shares(rings: [Ring]) -> List<Ring> {
