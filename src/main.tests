@@ -503,3 +503,38 @@ test "a white disk has no gray ring beside a dead lamp" with scenarios {
     expect levels_used(40)[13..16] == [[207, 208], [0], [216, 217]]
   })
 }
+
+test "bent words are refused if their rows would run together" with scenarios {
+  with_tool(() => {
+    words = """
+      over 3 180 160 70 112 "BEES"
+      over 3 0 160 70 91 "BEES"
+      """
+    result = run_picture("strip 0 49 7 12\nstrip 180 49.1 7 12\nlamp-width 7\nslots 360", words)
+    expect result == refusal(
+      1,
+      "picture:2: the rings at 70 and 70.1 mm are too close for two rows, which need a quarter of lamp-width between them: move the inner and outer radii further apart, or space the lamps further apart",
+    )
+    expect read_file_bytes("out") is none and read_file_bytes("view") is none
+  })
+}
+
+test "rows may be exactly a quarter of a lamp's width apart" with scenarios {
+  with_tool(() => {
+    words = """
+      under 1 180 360 100 112 "HI"
+      color 000000
+      circle 0 0 200
+      """
+    summary = """
+      table:   360 slots of 7 lamps, in 7,580 bytes
+      current: at most 0 of 2000 mA, at 100% brightness
+      motor:   lit in 3 of 4 turns, and within 0.0 degrees of upright
+      words:   line 1 is on the rings from 100 to 112 mm, and takes 11.9 degrees
+
+      """
+    lines = "strip 0 100 2 7\nslots 360\nlamp-width"
+    expect run_picture("{lines} 8", words) == CommandResult { stdout: summary }
+    expect run_picture("{lines} 8.001", words).exit_code == 1
+  })
+}
