@@ -1,11 +1,11 @@
 // Reads a picture file.
-import ./arcs { Extent, SlotCount }
+import ./arcs { Extent }
 import ./bent { Sketch }
 import ./color
 import ./font { NoGlyph }
 import ./lettering
 import ./picture { Picture }
-import ./rig { Micrometers }
+import ./rig { Micrometers, Rig }
 import ./rings { Ring }
 import ./rows { Side }
 import ./shapes { Point }
@@ -19,7 +19,7 @@ pub data Drawing { picture: Picture, words: List<Placement> }
 pub data Placement { line: Int, inner: Micrometers, outer: Micrometers, extent: Extent }
 
 // Bent words are fitted to the rig's rings and slots.
-pub fn parse(text: Str, lamp_rings: [Ring], slots: SlotCount) -> Drawing {
+pub fn parse(text: Str, hardware: Rig, lamp_rings: [Ring]) -> Drawing {
   proved require lamp_rings.size > 0 and rows.are_rising(lamp_rings)
 
   var picture = Picture.new(), words = List<Placement>(), ink = color.white
@@ -28,7 +28,7 @@ pub fn parse(text: Str, lamp_rings: [Ring], slots: SlotCount) -> Drawing {
     if keyword == "color" {
       ink = line.parsed("six hex digits with no #, such as ff8800", color.from_hex)
     } else if Side.from_name(keyword) is some(side) {
-      (sketch, placement) = read_bent_words(side, edit line, lamp_rings, slots)
+      (sketch, placement) = read_bent_words(side, edit line, hardware, lamp_rings)
       picture.add_bent(sketch, ink)
       words.push(placement)
     } else {
@@ -69,8 +69,8 @@ fn not_in_font(line: Line, missing: NoGlyph) -> Mistake {
 fn read_bent_words(
   side: Side,
   edit line: Line,
+  hardware: Rig,
   lamp_rings: [Ring],
-  slots: SlotCount,
 ) -> (Sketch, Placement) {
   proved require lamp_rings.size > 0 and rows.are_rising(lamp_rings)
 
@@ -81,11 +81,11 @@ fn read_bent_words(
   outer = line.thousandths("an outer radius in mm", 0, rig.max_micrometers)
   text = line.word("some text")
 
-  font_rows = rows.between(lamp_rings, side, inner, outer) catch e {
+  font_rows = rows.between(lamp_rings, hardware.lamp_width, side, inner, outer) catch e {
     fail line.mistake(advice_on_rows(e, lamp_rings.size))
   }
 
-  words = lettering.set(text, width, center, room, font_rows, slots) catch e {
+  words = lettering.set(text, width, center, room, font_rows, hardware.slots) catch e {
     fail match e {
       NoGlyph(missing) => not_in_font(line, missing)
       lettering.Problem(problem) => line.mistake(advice_on_words(problem, side))

@@ -5,7 +5,7 @@ const nine_lamps = "strip 0 70 7 9"
 fn read(text: Str, lamps: Str = nine_lamps) -> Drawing {
   hardware =
     rig.parse("{lamps}\nslots 360\nlamp-width 5\nspeed 1 9\nchannel-current 1\ncurrent-limit 1")
-  parse(text, rings.of(hardware), hardware.slots)
+  parse(text, hardware, rings.of(hardware))
 }
 
 // Each run on a ring: its start and length to the nearest degree, and its red light.

@@ -7,7 +7,7 @@ fn expose(rig_lines: Str, picture_text: Str, timings: Str) -> List<Trail> {
   common = "speed 600 3000\nlamp-width 2\nchannel-current 1\ncurrent-limit 999\n"
   hardware = rig.parse(common + rig_lines)
   lamp_rings = rings.of(hardware)
-  image = drawing.parse(picture_text, lamp_rings, hardware.slots).picture
+  image = drawing.parse(picture_text, hardware, lamp_rings).picture
   dimmed = power.dim(hardware, raster.render(hardware, lamp_rings, image))
   turns = motor.simulate(hardware, motor.parse(timings))
   trails(hardware, lamp_rings, dimmed.slots, turns[1..], 360)

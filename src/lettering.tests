@@ -19,7 +19,14 @@ fn on_nine_rings(
       "strip 0 70 7 9\nslots 1\nlamp-width 5\nspeed 1 9\nchannel-current 1\ncurrent-limit 1"
     )
   )
-  set(text, pen, center * degree, room, rows.between(lamp_rings, side, 84_000, 126_000), slots)
+  set(
+    text,
+    pen,
+    center * degree,
+    room,
+    rows.between(lamp_rings, 5000, side, 84_000, 126_000),
+    slots,
+  )
 }
 
 // What's lit on a ring, in degrees.

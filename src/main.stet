@@ -135,7 +135,7 @@ fn run(options: Options) {
   hardware = load(options.rig_file, rig.parse)
   lamp_rings = rings.of(hardware)
   Drawing { picture: image, words } =
-    take load(options.picture_file, text => drawing.parse(text, lamp_rings, hardware.slots))
+    take load(options.picture_file, text => drawing.parse(text, hardware, lamp_rings))
   turns = motor.simulate(hardware, load(options.timings_file, motor.parse))
   if options.frames > turns.size {
     message = "--frames can't be more than the number of turns, which is {turns.size}"

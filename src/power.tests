@@ -7,7 +7,7 @@ fn rig_with(lines: Str) -> Rig {
 
 fn dim_text(hardware: Rig, picture_text: Str) -> Dimmed {
   lamp_rings = rings.of(hardware)
-  image = drawing.parse(picture_text, lamp_rings, hardware.slots).picture
+  image = drawing.parse(picture_text, hardware, lamp_rings).picture
   dim(hardware, raster.render(hardware, lamp_rings, image))
 }
 

@@ -16,7 +16,7 @@ fn preview_of(
 ) -> Image {
   hardware = rig.parse("lamp-width 2\nchannel-current 1\ncurrent-limit 999\n{rig_lines}")
   lamp_rings = rings.of(hardware)
-  image = drawing.parse(picture_text, lamp_rings, hardware.slots).picture
+  image = drawing.parse(picture_text, hardware, lamp_rings).picture
   dimmed = power.dim(hardware, raster.render(hardware, lamp_rings, image))
   turns = motor.simulate(hardware, motor.parse(timings))
   draw(hardware, lamp_rings, dimmed.slots, turns, frames, size)

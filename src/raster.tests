@@ -10,7 +10,7 @@ fn render_text(rig_lines: Str, picture_text: Str) -> List<List<Cell>> {
 }
 
 fn render_rings(hardware: Rig, lamp_rings: [Ring], picture_text: Str) -> List<List<Cell>> {
-  image = drawing.parse(picture_text, lamp_rings, hardware.slots).picture
+  image = drawing.parse(picture_text, hardware, lamp_rings).picture
   render(hardware, lamp_rings, image)
 }
 

@@ -27,7 +27,24 @@ spec fn is_nearest(lamp_rings: [Ring], wanted: Int, chosen: Int) -> Bool {
   }
 }
 
-pub fn between(lamp_rings: [Ring], side: Side, inner: Micrometers, outer: Micrometers) -> Rows {
+// Whether any two of the capitals' seven rows are at least a quarter of a lamp's width apart.
+spec fn Rows.are_distinct(self, lamp_width: Int) -> Bool {
+  every higher in 1..7 {
+    every lower in 0..higher {
+      @radius(lower) is some(low)
+        and @radius(higher) is some(high)
+        and 4 * (high - low).abs() >= lamp_width
+    }
+  }
+}
+
+pub fn between(
+  lamp_rings: [Ring],
+  lamp_width: Micrometers,
+  side: Side,
+  inner: Micrometers,
+  outer: Micrometers,
+) -> Rows {
   proved require lamp_rings.size > 0 and are_rising(lamp_rings)
 
   claim fails == (inner > outer or nearest(lamp_rings, outer) - nearest(lamp_rings, inner) + 1 < 7)
@@ -37,6 +54,8 @@ pub fn between(lamp_rings: [Ring], side: Side, inner: Micrometers, outer: Microm
       and is_nearest(lamp_rings, inner, result.inner_radius())
       and is_nearest(lamp_rings, outer, result.outer_radius())
   }
+
+  claim if succeeds { result.are_distinct(lamp_width) }
 
   if inner > outer { fail Problem.reversed }
   (first, last) = (nearest(lamp_rings, inner), nearest(lamp_rings, outer))

@@ -7,7 +7,7 @@ fn rings_of(lamps: Str) -> List<Ring> {
 // The radius of each row from -2 to 6, in millimeters, or a dash if it has no ring.
 fn radii(lamps: Str, side: Side, inner: Micrometers, outer: Micrometers) -> Text {
   lamp_rings = rings_of(lamps)
-  rows = between(lamp_rings, side, inner, outer)
+  rows = between(lamp_rings, 1000, side, inner, outer)
   List
     .filled_by(9, at => {
       if rows.radius(at - 2) is some(radius) { "{rig.millimeters(radius)}" } else { "-" }

@@ -3,6 +3,7 @@
 import math, random, subprocess
 from collections import Counter
 from fractions import Fraction
+from itertools import combinations
 from outputs import dead_lines, read_table, run
 
 random.seed(1)
@@ -19,13 +20,22 @@ font = {
 }
 
 
-def lay_out(rings, slots, side, pen, room, inner, outer, words):
+def lay_out(rings, lamp_width, slots, side, pen, room, inner, outer, words):
     """Returns why the words are refused, or else their rings, their length and their flat strokes."""
     first, last = (rings.index(min(rings, key=lambda r: (abs(r - x), -r))) for x in (inner, outer))
     if inner > outer:
         return "swap them"
     if last - first + 1 < 7:
         return "capitals need 7 rings"
+    way, baseline = (1, first) if side == "over" else (-1, last)
+
+    def ring_of(row):
+        return baseline + way * math.floor(Fraction(row * (last - first), 6) + Fraction(1, 2))
+
+    for low, high in combinations([rings[ring_of(row)] for row in range(7)], 2):
+        if abs(high - low) < Fraction(lamp_width, 4):
+            return "too close for two rows"
+
     inner, outer = float(rings[first]), float(rings[last])
     middle, column = (inner + outer) / 2, (outer - inner) / 6
     widths = [max((x for path in font[c] for x, _ in path), default=2) for c in words]
@@ -35,13 +45,12 @@ def lay_out(rings, slots, side, pen, room, inner, outer, words):
         return "less than a slot apart"
 
     length, gap = columns * column + len(words) * pen, 2 * column + pen
-    way, baseline = (1, first) if side == "over" else (-1, last)
     left, strokes = -(length - gap) / 2, []
     for character, width in zip(words, widths):
         for path in font[character]:
             points = []
             for x, row in path:
-                ring = baseline + way * math.floor(Fraction(row * (last - first), 6) + Fraction(1, 2))
+                ring = ring_of(row)
                 if not 0 <= ring < len(rings):
                     return f"no ring for the tail of '{character}'"
                 points.append((way * (left + x * column), float(rings[ring])))
@@ -70,7 +79,7 @@ def cut(stroke, pen, y):
         return edge(nearest, min(x0, x1) - pen), edge(nearest, max(x0, x1) + pen)
 
 
-def check(dead_count=0):
+def check(dead_count=0, lamp_width=2):
     rings = [Fraction(random.choice([0, 3, 40]))]
     for _ in range(random.randint(5, 40)):
         rings.append(rings[-1] + Fraction(random.choice(["2", "2.5", "7", "16.7"])))
@@ -81,7 +90,7 @@ def check(dead_count=0):
     working = [radius for at, (_, radius) in enumerate(lamps) if at not in dead]
     rings = sorted(set(working))
     rig = [f"arm {angle} {float(radius)}" for angle, radius in lamps] + dead_lines(dead)
-    rig += [f"slots {slots}", "lamp-width 2", "speed 100 450", "channel-current 1"]
+    rig += [f"slots {slots}", f"lamp-width {lamp_width}", "speed 100 450", "channel-current 1"]
     rig += ["current-limit 99", f"turns {'counter' * (way < 0)}clockwise"]
 
     side, pen = random.choice(["over", "under"]), random.choice([0.3, 3.1, 9.7, 23.3])
@@ -91,7 +100,7 @@ def check(dead_count=0):
     words = "".join(random.choices(list(font), k=random.randint(1, 9)))
     picture = f'{side} {pen} {center} {room} {float(inner)} {float(outer)} "{words}"'
 
-    laid_out = lay_out(rings, slots, side, pen, room, inner, outer, words)
+    laid_out = lay_out(rings, lamp_width, slots, side, pen, room, inner, outer, words)
     try:
         summary = run("\n".join(rig), picture, "200000", "--size", "1")
     except subprocess.CalledProcessError as refusal:
@@ -104,6 +113,10 @@ def check(dead_count=0):
     per_millimeter = math.degrees(2 / (inner + outer))
     line = f"from {inner:g} to {outer:g} mm, and takes {length * per_millimeter:.1f} degrees\n"
     assert summary.endswith(f"words:   line 1 is on the rings {line}"), (rig, picture, summary)
+
+    # The levels below are those of lamps that don't overlap.
+    if lamp_width > 2:
+        return "set on wide lamps"
 
     def area(radius):
         return ((radius + 1) ** 2 - max(radius - 1, 0) ** 2) / working.count(radius)
@@ -135,3 +148,5 @@ outcomes = Counter(check() for _ in range(800))
 assert len(outcomes) == 6 and min(outcomes["set"], outcomes["narrowed"]) > 50, outcomes
 outcomes = Counter(check(dead_count=random.randint(1, 4)) for _ in range(200))
 assert min(outcomes["set"], outcomes["narrowed"]) > 10, outcomes
+outcomes = Counter(check(random.randint(0, 2), random.choice([8, 9, 10, 18, 28, 29])) for _ in range(300))
+assert min(outcomes["set on wide lamps"], outcomes["too close for two rows"]) > 30, outcomes
