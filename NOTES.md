@@ -28,6 +28,7 @@ None.
 - Light that falls between two levels is dithered around the ring, so a dim color with few bits is lit in only some slots. Light is kept in 32,768ths of full, so a very dim color close to the hub can round to dark.
 - With an odd number of slots, opposite arms are half a slot out of step, so their edges are shaded differently.
 - Bent words' row K, from -2 to 6, is K×N/6 rings from the baseline if the capitals' top is N, with halves rounded toward the top. A lamp on the hub counts as a ring. A wide pen also paints the rings that it reaches beyond the rows.
+- Rows that are too close are reported before any mistake in the words themselves. If several pairs are, it's the one nearest the baseline.
 - A ring that's exactly half a pen from a bent stroke is dark, on either side of the stroke.
 - Bent words aren't refused for a thin pen. Each end and corner is still painted, but its light can round to dark as any shape's can.
 - Bent words that are only spaces aren't empty. They paint nothing, and have their line in the summary. Spaces at either end count when words are centered.

@@ -62,7 +62,7 @@ A dead lamp keeps its place in the table, with all three levels 0 in every slot.
 - **Brightness** is evened out among the working lamps, and is as high as they and the current limit allow. If a single arm's outermost lamp dies, the next can run at full. If a lamp shared its ring, the others there make up for it, and the rest of the picture may be dimmed to match.
 - **Overlapping lamps** cover for a dead one. Where dead lamps leave a gap inside a run of overlapping lamps, the working lamp on each side takes all of it that it can reach, up to halfway to the other. At the end of a run, the last working lamp becomes the run's edge.
 - **The whole picture can be dimmed** by one dead lamp, on a single arm too, if its neighbor then has more to light than any lamp had before. The summary's brightness counts only the current limit's dimming, so it may still say 100%.
-- **Bent words** skip a radius whose lamps are all dead, so that no stroke is lost. That can move them, or leave them too few rings.
+- **Bent words** skip a radius whose lamps are all dead, so that no stroke is lost. That can move them, or have them refused.
 
 It's a mistake if the line has no number, if one isn't a whole number from 1 to the number of lamps in the whole rig, or if no lamp is left working.
 
@@ -94,6 +94,8 @@ The font, pen, quoting and color are those of `text`. ANGLE is from -360 to 360,
 
 It's a mistake if INNER is beyond OUTER, if there are fewer than seven rings from one to the other, if a tail has no ring, if columns would be less than a slot apart, or if WORDS is empty.
 
+It's also a mistake, whatever the words are, if two of the capitals' seven rows would be on rings less than a quarter of `lamp-width` apart, since they'd run together. Exactly a quarter is allowed, and tails aren't checked. The message names the two rings.
+
 ## Playing the table
 The file's layout is at the top of src/slot_table.stet. Levels are proportional to light, so send them to the lamps with no gamma curve.
 
@@ -111,7 +113,7 @@ The proofs start from the rig and the picture as they were read. Reading the thr
 - **Even brightness.** Each ring has a band of the disk to light, and its working lamps are dimmed so that every band gets the same light for its area. One ring is dimmed only by the current limit. Bands never overlap, lie within their lamps' reach, and are at least as wide as what those lamps alone light. So a ring that overlaps no other has exactly the band that it sweeps.
   - Each level is less than one level from the exact amount. With few bits that's a large error, and that dithering averages it out is only tested.
   - How even overlapping lamps look is only tested. In the layouts tried, what a lamp sweeps is on average 0.4 to 1.3 times as bright as it should be, and the middle of a strip is even if its pitch divides the lamps' width. Stripes can be further off, which the preview shows.
-- **Bent words.** INNER and OUTER move to the nearest rings, and are refused exactly when they're reversed or span fewer than seven. Each row that's used has a ring of its own, in order. In words that are accepted, every end and corner is painted in its column on its row's ring, unless a later shape hides it. The strokes stay within ROOM, centered on ANGLE, and columns are at least a slot apart. The other rules here hold for them as for any shape.
+- **Bent words.** INNER and OUTER move to the nearest rings, and are refused exactly when they're reversed, span fewer than seven, or would put two of the capitals' rows less than a quarter of a lamp's width apart. Each row that's used has a ring of its own, in order. In words that are accepted, every end and corner is painted in its column on its row's ring, unless a later shape hides it. The strokes stay within ROOM, centered on ANGLE, and columns are at least a slot apart. The other rules here hold for them as for any shape.
   - What's painted can still round to dark, with a thin pen, a dim color or few bits. With `bits 1`, even a 3 mm pen can lose a dot on demo/dozen.rig.
   - These are only tested: that the strokes go into the picture in the words' color and with nothing added, which rings the rows other than the baseline and the top get, the widths of the columns and the pen, what's painted between the corners, and that words aren't refused needlessly for a tail or their columns.
 - **Your files.** Nothing is saved until all three inputs have been read without a mistake. Each output is checked not to be one of the inputs before it's saved. That the preview doesn't replace the table, and that a failing disk leaves each output whole, are only tested.

@@ -112,6 +112,12 @@ fn advice_on_rows(problem: rows.Problem, rings_in_rig: Int) -> Text {
       found = "{count} from {show_thousandths(inner)} to {show_thousandths(outer)} mm"
       "{need}, and have only {found}: move the inner and outer radii further apart"
     }
+    :too_close(inner, outer) => {
+      pair = "the rings at {show_thousandths(inner)} and {show_thousandths(outer)} mm"
+      why = "too close for two rows, which need a quarter of lamp-width between them"
+      change = "move the inner and outer radii further apart, or space the lamps further apart"
+      "{pair} are {why}: {change}"
+    }
   }
 }
 

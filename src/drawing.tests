@@ -2,9 +2,10 @@ import ./arcs { degree }
 
 const nine_lamps = "strip 0 70 7 9"
 
-fn read(text: Str, lamps: Str = nine_lamps) -> Drawing {
-  hardware =
-    rig.parse("{lamps}\nslots 360\nlamp-width 5\nspeed 1 9\nchannel-current 1\ncurrent-limit 1")
+fn read(text: Str, lamps: Str = nine_lamps, width: Str = "5") -> Drawing {
+  hardware = rig.parse(
+    "{lamps}\nslots 360\nlamp-width {width}\nspeed 1 9\nchannel-current 1\ncurrent-limit 1"
+  )
   parse(text, hardware, rings.of(hardware))
 }
 
@@ -32,8 +33,8 @@ test "black paints over what came before" {
     == [(0, 30, 32_768), (30, 120, 0), (150, 210, 32_768)]
 }
 
-fn complaint(text: Str, lamps: Str = nine_lamps) -> Text {
-  _ = read(text, lamps) catch e { return "{e.line else 0}: {e.message}" }
+fn complaint(text: Str, lamps: Str = nine_lamps, width: Str = "5") -> Text {
+  _ = read(text, lamps, width) catch e { return "{e.line else 0}: {e.message}" }
   "accepted"
 }
 
@@ -80,7 +81,7 @@ test "mistakes in bent words say what to change" {
     == "1: there's no ring for the tail of ',': move the inner radius outward, or use another character"
   expect complaint("under 4 0 360 77 119 Qy")
     == "1: there's no ring for the tail of 'y': move the outer radius inward, or use another character"
-  expect complaint("over 1 0 360 500 506 L", "strip 0 500 1 7")
+  expect complaint("over 1 0 360 500 506 L", "strip 0 500 1 7", width: "4")
     == "1: columns would be less than a slot apart: make the capitals taller, or give the rig more slots"
   expect complaint("over 4 0 8 84 126 L")
     == "1: columns would be less than a slot apart to fit the room: use more room, fewer characters or a thinner pen"
@@ -89,6 +90,12 @@ test "mistakes in bent words say what to change" {
   expect complaint("over 4 0 360 84 126 €5") == "1: the font only has printable ASCII, and not '€'"
   expect complaint("over 4 0 360 84 126 two words") == "1: didn't expect 'words'"
   expect complaint("over 4 0 360 84 126") == "1: expected some text, but the line ended"
+}
+
+test "rows that are too close are a mistake, whatever the words are" {
+  words = each("L", "_", `" "`, `""`, "€")
+  expect complaint("{each(Side.all).name} 4 0 360 70 106 {words}", "strip 0 70 7 6\narm 90 92.249")
+    .starts_with("1: the rings at 91 and 92.249 mm are too close for two rows")
 }
 
 test "the numbers of bent words have their ranges" {
@@ -126,7 +133,7 @@ test "nor do those of bent words" {
     ("strip 0 100000 -0.001 6\narm 0 0", 100_000_000),
   )
 
-  drawn = read("{each(Side.all).name} {pen} -360 360 0 100000 Z", lamps) catch e {
+  drawn = read("{each(Side.all).name} {pen} -360 360 0 100000 Z", lamps, width: "0.004") catch e {
     expect pen == "100000" and lamps == "strip 0 0 0.001 7" and e.message.contains("thinner pen")
     return
   }

@@ -9,7 +9,10 @@ pub type Side = over | under
 // Each row of a capital needs a ring of its own.
 pub const fewest_rings = capital_height + 1
 
-pub type Problem = reversed | too_few_rings(count: Int, inner: Micrometers, outer: Micrometers)
+pub type Problem =
+  | reversed
+  | too_few_rings(count: Int, inner: Micrometers, outer: Micrometers)
+  | too_close(inner: Micrometers, outer: Micrometers)
 
 // `inner` and `outer` are the positions, among the rings, of the two that capitals run between.
 pub type Rows { lamp_rings: [Ring], pub readonly side: Side, inner: Size, outer: Size }
@@ -27,15 +30,32 @@ spec fn is_nearest(lamp_rings: [Ring], wanted: Int, chosen: Int) -> Bool {
   }
 }
 
-// Whether any two of the capitals' seven rows are at least a quarter of a lamp's width apart.
+// Whether two rows are on rings that are at least a quarter of a lamp's width apart.
+spec fn Rows.are_apart(self, lower: Row, higher: Row, lamp_width: Int) -> Bool {
+  @radius(lower) is some(low)
+    and @radius(higher) is some(high)
+    and 4 * (high - low).abs() >= lamp_width
+}
+
+// Whether that's so for every two of the capitals' seven rows.
 spec fn Rows.are_distinct(self, lamp_width: Int) -> Bool {
   every higher in 1..7 {
-    every lower in 0..higher {
-      @radius(lower) is some(low)
-        and @radius(higher) is some(high)
-        and 4 * (high - low).abs() >= lamp_width
-    }
+    every lower in 0..higher { @are_apart(lower, higher, lamp_width) }
   }
+}
+
+spec fn has_room(
+  lamp_rings: [Ring],
+  lamp_width: Int,
+  side: Side,
+  inner: Micrometers,
+  outer: Micrometers,
+) -> Bool {
+  require lamp_rings.size > 0 and are_rising(lamp_rings)
+
+  (first, last) = (nearest(lamp_rings, inner), nearest(lamp_rings, outer))
+  last - first + 1 >= 7
+    and Rows { lamp_rings, side, inner: first, outer: last }.are_distinct(lamp_width)
 }
 
 pub fn between(
@@ -47,7 +67,8 @@ pub fn between(
 ) -> Rows {
   proved require lamp_rings.size > 0 and are_rising(lamp_rings)
 
-  claim fails == (inner > outer or nearest(lamp_rings, outer) - nearest(lamp_rings, inner) + 1 < 7)
+  claim fails == (inner > outer or not has_room(lamp_rings, lamp_width, side, inner, outer))
+
   claim if succeeds {
     identical(result.lamp_rings, lamp_rings)
       and result.side == side
@@ -64,7 +85,34 @@ pub fn between(
     fail Problem.too_few_rings(count, lamp_rings[first].radius, lamp_rings[last].radius)
   }
 
-  Rows { lamp_rings, side, inner: first, outer: last }
+  font_rows = Rows { lamp_rings, side, inner: first, outer: last }
+  font_rows.refuse_close_rows(lamp_width)
+  font_rows
+}
+
+// Rows on rings that nearly coincide would run together, so that a B looks like an O.
+fn Rows.refuse_close_rows(self, lamp_width: Micrometers) {
+  proved require are_rising(@lamp_rings)
+
+  claim fails == not @are_distinct(lamp_width)
+
+  for row in 0..capital_height {
+    invariant every higher in 1..row + 1 {
+      every lower in 0..higher { @are_apart(lower, higher, lamp_width) }
+    }
+
+    (some(one), some(next)) =
+      (@radius(row), @radius(row + 1)) else panic("only a tail can lack a ring")
+    if 4 * (next - one).abs() < lamp_width {
+      fail Problem.too_close(min(one, next), max(one, next))
+    }
+
+    // The rows below this one are further still from the next.
+    proof rows_are_in_order(self, row, row + 1)
+    prove every lower in 0..row { @are_apart(lower, row + 1, lamp_width) } by {
+      rows_are_in_order(self, lower, row)
+    }
+  }
 }
 
 // Returns the position of the nearest ring, or of the outer one on a tie.

@@ -39,3 +39,18 @@ test "capitals need seven rings, once their ends have moved" {
   expect radii("arm 0 5", :under, 0, 9000) fails :too_few_rings(1, 5000, 5000)
   expect radii(one_arm, each(Side.all), 126_000, 84_000) fails :reversed
 }
+
+// These lamps are 1 mm wide.
+test "the capitals' rows have to be a quarter of a lamp's width apart" {
+  expect radii("arm 0 1 2 3 4 5 6 6.25", :over, 0, 9000) == "- - 1 2 3 4 5 6 6.25"
+  expect radii("arm 0 1 2 3 4 5 6 6.249", each(Side.all), 0, 9000) fails :too_close(6000, 6249)
+  expect radii("arm 0 1 1.249 3 4 5 6 7", each(Side.all), 0, 9000) fails :too_close(1000, 1249)
+}
+
+test "rings may be closer than that if one has no row, has a tail's or is dead" {
+  // Of eight rings, words over the hub skip the fourth, and words under it skip the fifth.
+  expect radii("arm 0 1 2 3 3.1 5 6 7 8", :over, 0, 9000) == "- - 1 2 3 5 6 7 8"
+  expect radii("arm 0 1 2 3 3.1 5 6 7 8", :under, 0, 9000) fails :too_close(3000, 3100)
+  expect radii("arm 0 0.8 0.9 1 2 3 4 5 6 7", :over, 1000, 9000) == "0.8 0.9 1 2 3 4 5 6 7"
+  expect radii("arm 0 1 1.1 2 3 4 5 6 7\ndead 2", :under, 0, 9000) == "- - 7 6 5 4 3 2 1"
+}
