@@ -538,3 +538,24 @@ test "rows may be exactly a quarter of a lamp's width apart" with scenarios {
     expect run_picture("{lines} 8.001", words).exit_code == 1
   })
 }
+
+test "a dim ring's light is spread all the way around it" with scenarios {
+  with_tool(() => {
+    slots = each(1000, 512, 1024, 2048)
+    result =
+      run_picture("arm 0 100\nlamp-width 5\nslots {slots}\nbits 1", "color 202020\ncircle 0 0 200")
+    expect result == steady_run(
+      "{slots.with_commas()} slots of 1 lamp, in {(20 + slots).with_commas()} bytes",
+      "at most 60 of 2000 mA, at 100% brightness",
+    )
+
+    // Each slot is one byte. This gray has 473 32,768ths of white's light.
+    packed = (read_file_bytes("out") else panic("there's no table"))[20..]
+    lit = List.filled_by(slots, slot => slot).filter(slot => packed[slot] != 0)
+    expect lit.size - slots * 473 / 32_768 is 0 | 1
+    for at, slot in lit {
+      next = lit.get(at + 1) else lit[0] + slots
+      expect (next - slot) * lit.size <= 4 * slots
+    }
+  })
+}
