@@ -50,3 +50,26 @@ test "no slot draws more than the limit" (
     expect 1.5 + 20.0 * F64(channels.sum()) / F64(top) <= limit
   }
 }
+
+type Slots = Int where 1 <= it <= 2048
+
+test "on a ring of one color, the slots that are rounded up are spread around it" (
+  slots: Slots,
+  bits: rig.Bits,
+  gray: u8,
+  angle: u8,
+  direction: rig.Direction,
+) {
+  lamps = "strip {angle} 1 2 24\nturns {direction.name}"
+  hardware = rig_with("slots {slots}\nbits {bits}\n{lamps}\ncurrent-limit 500")
+  dimmed = dim_text(hardware, "color {Int(gray).hex(2).repeat(3)}\ncircle 0 0 50")
+  for lamp in 0..24 {
+    shown = reds(dimmed, lamp)
+    high = shown.max() else panic("a turn has a slot")
+    rounded_up = List.filled_by(slots, slot => slot).filter(slot => shown[slot] == high)
+    for at, slot in rounded_up {
+      next = rounded_up.get(at + 1) else rounded_up[0] + slots
+      expect (next - slot) * rounded_up.size <= 4 * slots
+    }
+  }
+}

@@ -331,7 +331,24 @@ fn dimmed(filled: Int, share: Share) -> Light {
 // and the pattern joins up at the starting angle.
 type Dither { slots: SlotCount, stride: u16, offset: u16 }
 
+// Whether the step from a place to another of the `count` that are rounded up first is at most four
+// times an even one.
+spec fn Dither.has_next(self, place: Int, count: Int) -> Bool {
+  any step in 1..4 * @slots + 1 {
+    step * count <= 4 * @slots and @rank((place + step).floor_mod(@slots)) >= @slots - count
+  }
+}
+
+spec fn Dither.is_spread_for(self, count: Int) -> Bool {
+  every place in 0..@slots {
+    if @rank(place) >= @slots - count { @has_next(place, count) }
+  }
+}
+
 fn Dither.new(slots: SlotCount, ring_index: Int) -> Dither {
+  claim result.slots == slots
+  claim every count in 1..slots + 1 { result.is_spread_for(count) }
+
   // Steps of the golden ratio put neighbors' thresholds far apart.
   var stride = slots * 618 / 1000
   while stride.gcd(slots) != 1 { stride += 1 }
@@ -341,11 +358,17 @@ fn Dither.new(slots: SlotCount, ring_index: Int) -> Dither {
   Dither { slots, stride: u16(stride), offset: u16(offset) }
 }
 
+// How many places have a lower threshold than this one.
+fn Dither.rank(self, place: Int) -> Int {
+  require 0 <= place < @slots
+
+  (place * @stride + @offset).floor_mod(@slots)
+}
+
 fn Dither.threshold(self, place: Int) -> Threshold {
   require 0 <= place < @slots
 
   claim never panics
 
-  rank = (place * @stride + @offset).floor_mod(@slots)
-  Threshold((2 * rank + 1) * full_light / (2 * @slots))
+  Threshold((2 * @rank(place) + 1) * full_light / (2 * @slots))
 }
