@@ -112,6 +112,7 @@ The proofs start from the rig and the picture as they were read. Reading the thr
 - **Dead lamps.** In the saved table, a dead lamp has all three levels 0 in every slot, and its idle current counts toward the limit. Every working lamp keeps its place, and paints its own ring. Light is shared among all the working lamps, and bent words go by their rings alone. Inside a run of overlapping lamps, dead ones included, each ring's band goes as far as its lamps reach, up to halfway to the next working ring. Which lamps a `dead` line marks, and that dead lamps widen no other band, are only tested.
 - **Even brightness.** Each ring has a band of the disk to light, and its working lamps are dimmed so that every band gets the same light for its area. One ring is dimmed only by the current limit. Bands never overlap, lie within their lamps' reach, and are at least as wide as what those lamps alone light. So a ring that overlaps no other has exactly the band that it sweeps.
   - Each level is less than one level from the exact amount. With few bits that's a large error, and that dithering averages it out is only tested.
+  - On a ring of one color, the step from one slot that's rounded up to the next is at most four times what an even spread would give, even across the starting angle. Each run checks the order in which its slots are rounded up, and tries another if that fails. It's proved that an order which passes keeps the limit. That one is found is tested for every number of slots, and that the levels follow the order is only tested.
   - How even overlapping lamps look is only tested. In the layouts tried, what a lamp sweeps is on average 0.4 to 1.3 times as bright as it should be, and the middle of a strip is even if its pitch divides the lamps' width. Stripes can be further off, which the preview shows.
 - **Bent words.** INNER and OUTER move to the nearest rings, and are refused exactly when they're reversed, span fewer than seven, or would put two of the capitals' rows less than a quarter of a lamp's width apart. Each row that's used has a ring of its own, in order. In words that are accepted, every end and corner is painted in its column on its row's ring, unless a later shape hides it. The strokes stay within ROOM, centered on ANGLE, and columns are at least a slot apart. The other rules here hold for them as for any shape.
   - What's painted can still round to dark, with a thin pen, a dim color or few bits. With `bits 1`, even a 3 mm pen can lose a dot on demo/dozen.rig.

@@ -349,16 +349,59 @@ fn Dither.new(slots: SlotCount, ring_index: Int) -> Dither {
   claim result.slots == slots
   claim every count in 1..slots + 1 { result.is_spread_for(count) }
 
-  // Steps of the golden ratio put neighbors' thresholds far apart.
-  var stride = slots * 618 / 1000
-  while stride.gcd(slots) != 1 { stride += 1 }
-
   // If every ring rounded up in the same slot, there would be spokes, and peaks in the current.
   offset = ring_index * 414_214 % 1_000_000 * slots / 1_000_000
-  Dither { slots, stride: u16(stride), offset: u16(offset) }
+
+  // Steps of the golden ratio put neighbors' thresholds far apart. But a whole number that's near
+  // it may be nearer still to a simple fraction of the slots, and then the highest thresholds
+  // bunch.
+  var dither = Dither { slots, stride: u16(slots * 618 / 1000), offset: u16(offset) }
+  while Int(dither.stride).gcd(slots) != 1 or not dither.is_spread() { dither.stride += 1 }
+  dither
 }
 
-// How many places have a lower threshold than this one.
+// Going `up` places on raises the rank by `rise`, and going `down` places on lowers it by `fall`.
+// So while at least as many places are rounded up as the larger of those, each has another that's
+// `up`, `down` or both further on. Euclid's algorithm gives such a pair for ever fewer places.
+fn Dither.is_spread(self) -> Bool {
+  require @stride < @slots
+
+  claim if result {
+    every count in 1..@slots + 1 { @is_spread_for(count) }
+  }
+
+  var up = 1, rise = Int(@stride), down = 1, fall = @slots - @stride
+  spec var up_laps = 0, down_laps = 1
+  var unchecked: Int = @slots
+  while unchecked > 0 {
+    invariant up >= 1 and down >= 1 and rise >= 0 and fall >= 0
+    invariant up * @stride == up_laps * @slots + rise
+      and down * @stride == down_laps * @slots - fall
+    invariant every count in unchecked + 1..@slots + 1 { @is_spread_for(count) }
+
+    if (up + down) * unchecked > 4 * @slots { return false }
+    prove every count in max(max(rise, fall), 1)..min(unchecked, @slots) + 1 {
+      @is_spread_for(count)
+    } by {
+      pair_spreads(self, count, up, rise, up_laps, down, fall, down_laps)
+    }
+
+    unchecked = max(rise, fall) - 1
+    if rise > fall {
+      up += down
+      rise -= fall
+      spec up_laps += down_laps
+    } else {
+      down += up
+      fall -= rise
+      spec down_laps += up_laps
+    }
+  }
+
+  true
+}
+
+// Thresholds rise with rank, so the places with the top ranks are the first to be rounded up.
 fn Dither.rank(self, place: Int) -> Int {
   require 0 <= place < @slots
 

@@ -159,3 +159,7 @@ test "however many slots are rounded up, they're spread around the ring" {
   for slots in 1..=1100 { expect_spread(slots, slots % 7) }
   for slots in [2048, 4096, 8192, 42_264, 65_535] { expect_spread(slots, 65_534) }
 }
+
+test "a spread pattern is found for every number of slots" {
+  for slots in 1..=arcs.max_slots { expect Dither.new(slots, 0).is_spread() }
+}
