@@ -559,3 +559,12 @@ test "a dim ring's light is spread all the way around it" with scenarios {
     }
   })
 }
+
+test "throwing both outputs away leaves just the summary" with scenarios {
+  with_tool(() => {
+    expected =
+      steady_run("360 slots of 1 lamp, in 1,100 bytes", "at most 60 of 2000 mA, at 100% brightness")
+    expect run_picture("arm 0 100\nlamp-width 5\nslots 360", "circle 0 0 200") == expected
+    expect run_command("rig picture timings --table /dev/null --preview /dev/null") == expected
+  })
+}

@@ -36,3 +36,7 @@ for output, plain_file in [("table", "out.slots"), ("preview", "out.png")]:
 # Otherwise the summary is on standard output, even if that's a file, or everything is discarded.
 assert run_to(open("redirected", "wb")).stderr == b"" and Path("redirected").read_bytes() == summary
 assert run_to(subprocess.DEVNULL, preview="/dev/null").stderr == b""
+
+# Throwing both outputs away leaves just the summary.
+done = run_to(subprocess.PIPE, table="/dev/null", preview="/dev/null")
+assert (done.returncode, done.stdout, done.stderr) == (0, summary, b""), done
