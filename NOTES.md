@@ -47,4 +47,4 @@ None.
 - The preview's disk keeps its size when the outermost lamp dies, and the dead ring is black.
 - In the preview, every turn counts equally, however long it is, and dark turns dim their frame. That includes the first, which is always dark. White is the most that the working lamps could show evenly with no current limit.
 - A byte that isn't UTF-8 is a mistake on its line, even in a comment. So is a CR in the middle of a comment, since lines end with LF or CR LF.
-- Nothing is written if an input has a mistake, or if an output is one of the inputs. Each output is replaced whole. The table is written first, and stays if the preview then can't be written.
+- Nothing is written if an input has a mistake, or if an output is one of the inputs. /dev/null doesn't count, by any name, so it may also be read as an empty picture. Each output is replaced whole. The table is written first, and stays if the preview then can't be written.

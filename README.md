@@ -13,7 +13,7 @@ That prints:
 
 The preview is one long exposure of all the turns, or with `--frames N`, a grid of N exposures in order. The demo's six show the motor too slow, speeding up, wandering, in gusts, steady, and running away. `--size N` sets a frame's width, which is otherwise 640 pixels.
 
-It exits with 1 for a mistake in a file, 2 for a wrong option or a file that can't be read, and 3 if an output or the summary can't be written. If an output is standard output, as with `--table /dev/stdout`, the summary goes to standard error.
+It exits with 1 for a mistake in a file, 2 for a wrong option or a file that can't be read, and 3 if an output or the summary can't be written. If an output is standard output, as with `--table /dev/stdout`, the summary goes to standard error. For just the summary, use `--table /dev/null --preview /dev/null`. Naming any other one file for both outputs is refused.
 
 ## The three inputs
 Each is plain text, and `#` begins a comment. Lengths are in mm from the hub, with x to the viewer's right and y up. Angles are in degrees, clockwise from straight up.
@@ -117,7 +117,7 @@ The proofs start from the rig and the picture as they were read. Reading the thr
 - **Bent words.** INNER and OUTER move to the nearest rings, and are refused exactly when they're reversed, span fewer than seven, or would put two of the capitals' rows less than a quarter of a lamp's width apart. Each row that's used has a ring of its own, in order. In words that are accepted, every end and corner is painted in its column on its row's ring, unless a later shape hides it. The strokes stay within ROOM, centered on ANGLE, and columns are at least a slot apart. The other rules here hold for them as for any shape.
   - What's painted can still round to dark, with a thin pen, a dim color or few bits. With `bits 1`, even a 3 mm pen can lose a dot on demo/dozen.rig.
   - These are only tested: that the strokes go into the picture in the words' color and with nothing added, which rings the rows other than the baseline and the top get, the widths of the columns and the pen, what's painted between the corners, and that words aren't refused needlessly for a tail or their columns.
-- **Your files.** Nothing is saved until all three inputs have been read without a mistake. Each output is checked not to be one of the inputs before it's saved. That the preview doesn't replace the table, and that a failing disk leaves each output whole, are only tested.
+- **Your files.** Nothing is saved until all three inputs have been read without a mistake. Each output, unless it's /dev/null, is checked not to be one of the inputs before it's saved. That the preview doesn't replace the table, and that a failing disk leaves each output whole, are only tested.
 
 ## What's only tested
 Besides what's named above, the geometry is compared with plain point-by-point versions, even with corners that differ only in their last digits, and brightness with a model that knows nothing of the bands. The lettering, the colors and the preview are tested too. Scripts in test/ read the built program's table and PNG back with a separate reader, check drawn rigs' tables against the numbers in their rig files, check bent words against a plain model, and check their previews against their tables.

@@ -62,16 +62,22 @@ fn is_same_file(one: Path, other: Path) -> Bool {
   }
 }
 
+fn null_device() -> Path { "/dev/null" }
+fn is_discarded(output: cli.File) -> Bool { is_same_file(output.path(), null_device()) }
+
 // Whether what's printed would end up in this output.
 fn is_standard_output(output: cli.File) -> Bool {
-  is_same_file(output.path(), "/dev/stdout") and not is_same_file(output.path(), "/dev/null")
+  is_same_file(output.path(), "/dev/stdout") and not is_discarded(output)
 }
 
 fn refuse_to_overwrite(output: cli.File, others: [cli.File]) {
   claim if succeeds {
-    every other in others { io.is_same_file(output.path(), other.path()) returned false }
+    io.is_same_file(output.path(), null_device()) returned true
+      or every other in others { io.is_same_file(output.path(), other.path()) returned false }
   }
 
+  // /dev/null holds nothing that could be overwritten.
+  if is_discarded(output) { return }
   for other in others {
     if is_same_file(output.path(), other.path()) {
       message = "writing {output.path()} would overwrite {other.path()}"
