@@ -377,6 +377,8 @@ fn Dither.is_spread(self) -> Bool {
     invariant up >= 1 and down >= 1 and rise >= 0 and fall >= 0
     invariant up * @stride == up_laps * @slots + rise
       and down * @stride == down_laps * @slots - fall
+
+    // Larger numbers of places have been seen to be spread.
     invariant every count in unchecked + 1..@slots + 1 { @is_spread_for(count) }
 
     if (up + down) * unchecked > 4 * @slots { return false }

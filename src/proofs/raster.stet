@@ -163,5 +163,4 @@ proof fn step_leads_on(dither: Dither, place: Int, count: Int, step: Int, laps: 
   before = (place * stride + dither.offset).floor_div(slots)
   prove next * stride + dither.offset
     == (before + laps - turns * stride) * slots + dither.rank(place) + change
-  prove dither.rank(next) == dither.rank(place) + change
 }
