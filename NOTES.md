@@ -23,8 +23,8 @@ None.
 - A lamp sees only the circle that its center follows, so a shape that lies between two lamps' rings isn't shown, and there's no warning.
 - A slot that a shape only partly covers gets that part of its light.
 - A lamp's brightness goes by the area that it alone has to light. Lamps at one radius share it, and so do lamps that overlap. The dark between lamps that don't touch isn't made up for.
-- A run is a chain of lamps, dead or not, each less than a lamp's width from the next. Lamps that only touch aren't in one run. Apart from the edges that face a gap inside a run, bands are what they'd be if the dead lamps weren't there.
-- Where lamps overlap, their light fades out over a lamp's width at the edge of the group, and falls to about 0.4 at the hub. If their pitch doesn't divide their width, they leave stripes, one up to twice as bright as the next. None of that is made up for. The preview shows it all, except that nothing in it is brighter than white.
+- A chain is a series of lamps, dead or not, each less than a lamp's width from the next. Lamps that only touch aren't in one chain. Apart from the edges that face a gap inside a chain, bands are what they'd be if the dead lamps weren't there.
+- Where lamps overlap, their light fades out over a lamp's width at the edge of their cluster, and falls to about 0.4 at the hub. If their pitch doesn't divide their width, they leave stripes, one up to twice as bright as the next. None of that is made up for. The preview shows it all, except that nothing in it is brighter than white.
 - Light that falls between two levels is dithered around the ring, so a dim color with few bits is lit in only some slots. Light is kept in 32,768ths of full, so a very dim color close to the hub can round to dark.
 - With an odd number of slots, opposite arms are half a slot out of step, so their edges are shaded differently.
 - Bent words' row K, from -2 to 6, is K×N/6 rings from the baseline if the capitals' top is N, with halves rounded toward the top. A lamp on the hub counts as a ring. A wide pen also paints the rings that it reaches beyond the rows.

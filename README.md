@@ -60,7 +60,7 @@ Each N is a lamp's place in the wiring order, counting from 1. The line may come
 
 A dead lamp keeps its place in the table, with all three levels 0 in every slot. It gives no light in the preview, and still draws its idle current.
 - **Brightness** is evened out among the working lamps, and is as high as they and the current limit allow. If a single arm's outermost lamp dies, the next can run at full. If a lamp shared its ring, the others there make up for it, and the rest of the picture may be dimmed to match.
-- **Overlapping lamps** cover for a dead one. Where dead lamps leave a gap inside a run of overlapping lamps, the working lamp on each side takes all of it that it can reach, up to halfway to the other. Dead lamps at the end of a run just make it shorter.
+- **Overlapping lamps** cover for a dead one. Where dead lamps leave a gap inside a chain of overlapping lamps, the working lamp on each side takes all of it that it can reach, up to halfway to the other. Dead lamps at the end of a chain just make it shorter.
 - **The whole picture can be dimmed** by one dead lamp, on a single arm too, if its neighbor then has more to light than any lamp had before. The summary's brightness counts only the current limit's dimming, so it may still say 100%.
 - **Bent words** skip a radius whose lamps are all dead, so that no stroke is lost. That can move them, or have them refused.
 
@@ -109,7 +109,7 @@ The proofs start from the rig and the picture as they were read. Reading the thr
 - **No gap or doubled slot.** Each angle of a ring gets the top shape's color once, even across the starting angle. In each slot, a working lamp has the light of just the stretch that it passes then, at any lamp angle and either way around. While the lamps are lit, the controller stays on its slot or moves to the next, and a pulse doesn't change the slot. Finding where each shape meets a ring, and that no circle, polygon, line or straight text is left out, are only tested.
 - **Opposite arms.** With an even number of slots, two working lamps at one radius on opposite arms have the same levels in the saved table, half a turn apart. With an odd number their slots don't line up, but each still shows just the stretch that it passes.
 - **Upright.** Whatever came before, after three turns at one allowed speed, the next such turn has every slot in its place. In any turn, the picture leans by no more than the tilt that's worked out for that turn, plus one slot. That the tilt isn't overstated, and how small it stays while the speed changes, are only tested.
-- **Dead lamps.** In the saved table, a dead lamp has all three levels 0 in every slot, and its idle current counts toward the limit. Every working lamp keeps its place, and paints its own ring. Light is shared among all the working lamps, and bent words go by their rings alone. Between two working rings in one run of overlapping lamps, dead ones included, each one's band goes as far as its lamps reach, up to halfway to the other. Which lamps a `dead` line marks, and that dead lamps widen no other band, are only tested.
+- **Dead lamps.** In the saved table, a dead lamp has all three levels 0 in every slot, and its idle current counts toward the limit. Every working lamp keeps its place, and paints its own ring. Light is shared among all the working lamps, and bent words go by their rings alone. Between two working rings in one chain of overlapping lamps, dead ones included, each one's band goes as far as its lamps reach, up to halfway to the other. Which lamps a `dead` line marks, and that dead lamps widen no other band, are only tested.
 - **Even brightness.** Each ring has a band of the disk to light, and its working lamps are dimmed so that every band gets the same light for its area. One ring is dimmed only by the current limit. Bands never overlap, lie within their lamps' reach, and are at least as wide as what those lamps alone light. So a ring that overlaps no other has exactly the band that it sweeps.
   - Each level is less than one level from the exact amount. With few bits that's a large error, and that dithering averages it out is only tested.
   - On a ring of one color, the step from one slot that's rounded up to the next is at most four times what an even spread would give, even across the starting angle. Each run checks the order in which its slots are rounded up, and tries another if that fails. It's proved that an order which passes keeps the limit. That one is found is tested for every number of slots, and that the levels follow the order is only tested.

@@ -5,7 +5,7 @@
 // would.
 import parallel
 import ./arcs { full_turn }
-import ./bands { per_micrometer }
+import ./bands
 import ./motor { Turn }
 import ./power { Levels }
 import ./rig { Rig }
@@ -46,10 +46,9 @@ pub fn trails(
   })
 
   white = F64(turns.size * hardware.top_level()) / rings.largest_area_per_lamp(lamp_rings)
-  reach = F64(hardware.lamp_width * per_micrometer) / 2.0
   parallel.map(lamp_rings, ring => {
-    radius = F64(ring.radius * per_micrometer)
-    (inner, outer) = (max(radius - reach, 0.0), radius + reach)
+    swept = bands.swept(hardware, ring.radius)
+    (inner, outer) = (F64(swept.inner), F64(swept.outer))
     weight = 1.0 / (white * (outer - inner) * (outer + inner))
     var totals = List.filled(bins + 1, Glow {})
     for lamp in ring.lamps {

@@ -1,7 +1,7 @@
 // Draws the disk as a viewer would see it.
 import math { tau }
 import parallel
-import ./bands { per_micrometer }
+import ./bands
 import ./color
 import ./exposure { Glow, Trail }
 import ./motor { Turn }
@@ -58,7 +58,7 @@ pub fn draw(
 // dies.
 fn rim_of(hardware: Rig) -> F64 {
   outermost = hardware.lamps.max_by(lamp => lamp.radius) else panic("a rig has a lamp")
-  F64(outermost.radius * per_micrometer + hardware.lamp_width * per_micrometer / 2)
+  F64(bands.swept(hardware, outermost.radius).outer)
 }
 
 fn draw_frame(trails: [Trail], rim: F64, size: FrameSize) -> List<List<u8>> {

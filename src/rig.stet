@@ -55,6 +55,11 @@ pub fn Speeds.longest_turn(self) -> Int { microseconds_per_minute / @slowest }
 
 pub fn millimeters(length: Micrometers) -> F64 { F64(length) / 1000.0 }
 
+// Whether these radii go from the hub outward, with no two the same.
+pub spec fn are_rising(radii: [Micrometers]) -> Bool {
+  every at in 1..radii.size { radii[at - 1] < radii[at] }
+}
+
 // One number of a `dead` line. `place` counts from 1, and its lamp may be on a later line.
 type DeadLamp { place: Int, line: Int }
 

@@ -2,8 +2,7 @@
 //
 // A lamp spreads its light over the band that it sweeps, and near the hub that band is small. So a
 // lamp's share of full brightness is in proportion to its band's area, and lamps that follow the
-// same ring split its share. Dead lamps are on no ring, so bent words are set as if they weren't
-// there. But where they leave a gap among overlapping lamps, the rings beside it take it over.
+// same ring split its share. Dead lamps are on no ring. bands.stet has the rule for the bands.
 import ./bands { Band }
 import ./rig { Lamp, Micrometers, Rig }
 
@@ -45,15 +44,6 @@ spec fn is_even(ring: Ring, unit_area: F64) -> Bool {
   (ring.share * F64(ring.lamps.size) * unit_area / area - 1.0).abs() <= 1e-12
 }
 
-// Whether lamps overlap all the way from one radius out to another, counting the dead ones.
-spec fn is_one_run(hardware: Rig, from: Int, to: Int) -> Bool {
-  every lamp in hardware.lamps {
-    if from <= lamp.radius < to {
-      any next in hardware.lamps { 0 < next.radius - lamp.radius < hardware.lamp_width }
-    }
-  }
-}
-
 // Returns the rings from the hub outward.
 pub fn of(hardware: Rig) -> List<Ring> {
   // Every working lamp is on one ring, with all the others at its radius.
@@ -63,84 +53,48 @@ pub fn of(hardware: Rig) -> List<Ring> {
       and ring.radius == hardware.lamps[ring.lamps[0]].radius
   }
 
-  claim every at in 1..result.size { result[at - 1].radius < result[at].radius }
+  claim rig.are_rising(result.map(ring => ring.radius))
   claim every lamp in 0..hardware.lamps.size {
     hardware.lamps[lamp].is_dead or any ring in result { ring.lamps.has(Size(lamp)) }
   }
 
-  claim bands.are_fair(
-    result.map(ring => ring.band),
-    result.map(ring => bands.Length(ring.radius * bands.per_micrometer)),
-    hardware.lamp_width * bands.per_micrometer / 2,
-  )
-
-  // Inside a run, each ring takes all that it can reach, up to halfway to the next working one.
-  claim every at in 1..result.size {
-    (below, above) = (result[at - 1], result[at])
-    if is_one_run(hardware, below.radius, above.radius) {
-      taken = min(above.radius - below.radius, hardware.lamp_width) * bands.per_micrometer / 2
-      below.band.outer == below.radius * bands.per_micrometer + taken
-        and above.band.inner == above.radius * bands.per_micrometer - taken
-    }
-  }
-
+  claim bands.keep_rules(result.map(ring => ring.band), hardware, result.map(ring => ring.radius))
   claim are_even(result)
 
-  groups = group_by_radius(hardware.lamps)
-  radii = groups.map(group => bands.Length(hardware.lamps[group[0]].radius * bands.per_micrometer))
-  reach = hardware.lamp_width * bands.per_micrometer / 2
-  is_joined = joined_to_next(hardware, groups.map(group => hardware.lamps[group[0]].radius))
-  ring_bands = bands.fill_gaps(bands.of(radii, reach), radii, reach, is_joined)
-  unshared = List.filled_by(groups.size, at => {
-    Ring {
-      radius: hardware.lamps[groups[at][0]].radius,
-      band: ring_bands[at],
-      lamps: groups[at],
-      share: 0.0,
-    }
+  by_ring = lamps_by_ring(hardware.lamps)
+  radii = by_ring.map(positions => hardware.lamps[positions[0]].radius)
+  ring_bands = bands.of(hardware, radii)
+  unshared = List.filled_by(by_ring.size, at => {
+    Ring { radius: radii[at], band: ring_bands[at], lamps: by_ring[at], share: 0.0 }
   })
 
   shared = with_shares(unshared)
-  prove every at, group in groups { shared[at].lamps == group }
-  prove shared.map(ring => bands.Length(ring.radius * bands.per_micrometer)) == radii
+  prove every at, positions in by_ring { shared[at].lamps == positions }
+  prove shared.map(ring => ring.radius) == radii
+  prove shared.map(ring => ring.band) == ring_bands
   shared
 }
 
-// Returns the positions of the working lamps at each radius, from the hub outward.
-fn group_by_radius(lamps: [Lamp]) -> List<List<Size>> {
-  claim every group in result { group.size > 0 and is_whole(lamps, group) }
-  claim every group in result {
-    group.size == lamps.count(lamp => works_at(lamp, lamps[group[0]].radius))
+// Returns the positions of each ring's lamps, from the hub outward.
+fn lamps_by_ring(lamps: [Lamp]) -> List<List<Size>> {
+  claim every positions in result { positions.size > 0 and is_whole(lamps, positions) }
+  claim every positions in result {
+    positions.size == lamps.count(lamp => works_at(lamp, lamps[positions[0]].radius))
   }
 
-  claim every at in 1..result.size {
-    lamps[result[at - 1][0]].radius < lamps[result[at][0]].radius
-  }
-
+  claim rig.are_rising(result.map(positions => lamps[positions[0]].radius))
   claim every lamp in 0..lamps.size {
-    lamps[lamp].is_dead or any group in result { group.has(Size(lamp)) }
+    lamps[lamp].is_dead or any positions in result { positions.has(Size(lamp)) }
   }
 
-  positions = List.filled_by(lamps.size, at => Size(at)).filter(at => not lamps[at].is_dead)
-  var groups = positions.group_by(at => lamps[at].radius).values()
-  groups.sort_by_int(group => lamps[group[0]].radius)
-  groups
-}
-
-// Returns whether each of these radii, but the last, is in one run with the next.
-fn joined_to_next(hardware: Rig, radii: [Micrometers]) -> List<Bool> {
-  proved require radii.size > 0
-
-  claim result.size == radii.size - 1
-  claim every at, is_joined in result {
-    if is_one_run(hardware, radii[at], radii[at + 1]) { is_joined }
+  working = List.filled_by(lamps.size, at => Size(at)).filter(at => not lamps[at].is_dead)
+  var by_ring = working.group_by(at => lamps[at].radius).values()
+  by_ring.sort_by_int(positions => lamps[positions[0]].radius)
+  prove every at in 1..by_ring.size {
+    lamps[by_ring[at - 1][0]].radius < lamps[by_ring[at][0]].radius
   }
 
-  all = hardware.lamps.map(lamp => lamp.radius).sorted()
-  places = radii.map(radius => all.partition_point(other => other < radius))
-  List.filled_by(radii.size - 1, ring => {
-    every at in places[ring]..places[ring + 1] { all[at + 1] - all[at] < hardware.lamp_width }
-  })
+  by_ring
 }
 
 fn with_shares(rings: [Ring]) -> List<Ring> {

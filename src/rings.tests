@@ -154,7 +154,7 @@ test "however lamps overlap, none is far from even" (first: u8, spacings: Spacin
 
 type Strip = List<(Spacing, Bool)> where it.size <= 40
 
-test "only the bands that face a gap in a run differ from those with the dead lamps taken out" (
+test "only the bands that face a gap in a chain differ from those with the dead lamps taken out" (
   first: u8,
   others: Strip,
   first_working: u8,
