@@ -1,13 +1,8 @@
+import ./helpers { rig_with }
+
 // It allows turns of 500 to 2,000 microseconds.
 fn after_turns(turns: [Int]) -> Controller {
-  var controller = Controller.new(rig.parse("""
-    slots 100
-    speed 30000 120000
-    lamp-width 1
-    channel-current 1
-    current-limit 1
-    arm 0 1
-    """))
+  var controller = Controller.new(rig_with("arm 0 1\nslots 100\nspeed 30000 120000"))
   for turn in turns { controller = controller.after_turn(turn) }
   controller
 }

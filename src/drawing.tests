@@ -1,11 +1,10 @@
 import ./arcs { degree }
+import ./helpers { rig_with }
 
 const nine_lamps = "strip 0 70 7 9"
 
 fn read(text: Str, lamps: Str = nine_lamps, width: Str = "5") -> Drawing {
-  hardware = rig.parse(
-    "{lamps}\nslots 360\nlamp-width {width}\nspeed 1 9\nchannel-current 1\ncurrent-limit 1"
-  )
+  hardware = rig_with("{lamps}\nslots 360\nlamp-width {width}")
   parse(text, hardware, rings.of(hardware))
 }
 

@@ -1,24 +1,17 @@
-import ./drawing
-import ./raster
+import ./helpers { dimmed_of, rig_with, top_right }
 
 // The rig allows turns of 20,000 to 100,000 microseconds. The first turn, which is dark, is left
 // out.
 fn expose(rig_lines: Str, picture_text: Str, timings: Str) -> List<Trail> {
-  common = "speed 600 3000\nlamp-width 2\nchannel-current 1\ncurrent-limit 999\n"
-  hardware = rig.parse(common + rig_lines)
-  lamp_rings = rings.of(hardware)
-  image = drawing.parse(picture_text, hardware, lamp_rings).picture
-  dimmed = power.dim(hardware, raster.render(hardware, lamp_rings, image))
+  hardware = rig_with(rig_lines)
   turns = motor.simulate(hardware, motor.parse(timings))
-  trails(hardware, lamp_rings, dimmed.slots, turns[1..], 360)
+  trails(hardware, rings.of(hardware), dimmed_of(hardware, picture_text).slots, turns[1..], 360)
 }
 
 // The percentage of full red between two angles in degrees.
 fn Trail.percent(self, from: Int, to: Int) -> Int {
   (100.0 * @average(F64(from) / 360.0, F64(to) / 360.0).red).round().to_int() else panic("NaN")
 }
-
-const top_right = "polygon 0 0 0 50 50 50 50 0"
 
 test "any arm paints the picture upright, at any steady speed and either way around" {
   lamps = each("arm 0 20", "arm 180 20", "arm 30 20", "arm 0 20\narm 180 20")

@@ -1,7 +1,7 @@
 import ./arcs { degree }
-import ./picture { Picture }
 import ./color
-import ./rings
+import ./helpers { rings_with }
+import ./picture { Picture }
 import ./rows { Side }
 
 // The rings are 7 mm apart, and capitals run from 84 to 126 mm. So columns are 7 mm apart too, and
@@ -14,19 +14,9 @@ fn on_nine_rings(
   room: Room,
   slots: SlotCount = 360,
 ) -> Lettering {
-  lamp_rings = rings.of(
-    rig.parse(
-      "strip 0 70 7 9\nslots 1\nlamp-width 5\nspeed 1 9\nchannel-current 1\ncurrent-limit 1"
-    )
-  )
-  set(
-    text,
-    pen,
-    center * degree,
-    room,
-    rows.between(lamp_rings, 5000, side, 84_000, 126_000),
-    slots,
-  )
+  lamp_rings = rings_with("strip 0 70 7 9\nlamp-width 5")
+  font_rows = rows.between(lamp_rings, 5000, side, 84_000, 126_000)
+  set(text, pen, center * degree, room, font_rows, slots)
 }
 
 // What's lit on a ring, in degrees.

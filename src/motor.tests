@@ -1,4 +1,5 @@
 import math { tau }
+import ./helpers { rig_with }
 
 test "reading timings" {
   expect parse("# warming up\n3 2\n\n1") == [3, 2, 1]
@@ -11,8 +12,7 @@ test "reading timings" {
 
 // The rig allows turns of 20,000 to 100,000 microseconds.
 fn turns_of(times: [TurnTime]) -> List<Turn> {
-  text = "slots 360\nspeed 600 3000\nlamp-width 1\nchannel-current 1\ncurrent-limit 1\narm 0 1"
-  simulate(rig.parse(text), times)
+  simulate(rig_with("arm 0 1\nslots 360\nspeed 600 3000"), times)
 }
 
 fn tilts(times: [TurnTime]) -> List<Text> {

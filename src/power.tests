@@ -1,38 +1,27 @@
-import ./drawing
-import ./rings
-
-fn rig_with(lines: Str) -> Rig {
-  rig.parse("lamp-width 2\nspeed 1 9\nchannel-current 20\n{lines}")
-}
-
-fn dim_text(hardware: Rig, picture_text: Str) -> Dimmed {
-  lamp_rings = rings.of(hardware)
-  image = drawing.parse(picture_text, hardware, lamp_rings).picture
-  dim(hardware, raster.render(hardware, lamp_rings, image))
-}
+import ./helpers { dimmed_of, expect_spread, rig_with }
 
 fn reds(dimmed: Dimmed, lamp: Int) -> List<Int> { dimmed.slots.map(slot => Int(slot[lamp].red)) }
 
 test "a picture that just fits isn't dimmed" {
   hardware = rig_with("slots 4\narm 0 10\nidle-current 1\ncurrent-limit 61")
-  dimmed = dim_text(hardware, "circle 0 0 50")
+  dimmed = dimmed_of(hardware, "circle 0 0 50")
   expect reds(dimmed, 0) == [255, 255, 255, 255]
   expect peak_microamps(hardware, dimmed.slots) == 61_000
 }
 
 test "one heavy slot dims the light ones too" {
   hardware = rig_with("slots 4\narm 0 10\ncurrent-limit 20")
-  dimmed = dim_text(hardware, "color ff0000\ncircle 0 0 50\ncolor ffffff\npolygon 0 0 0 50 50 0")
+  dimmed = dimmed_of(hardware, "color ff0000\ncircle 0 0 50\ncolor ffffff\npolygon 0 0 0 50 50 0")
   expect reds(dimmed, 0)[0] == 85 and reds(dimmed, 0).all(red => red is 85 | 86)
 }
 
 test "with nothing to spare, the lamps are dark" {
   hardware = rig_with("slots 64\narm 0 10 20\nidle-current 1\ncurrent-limit 2")
-  expect dim_text(hardware, "circle 0 0 50").slots.all(slot => slot.all(lamp => lamp.total() == 0))
+  expect dimmed_of(hardware, "circle 0 0 50").slots.all(slot => slot.all(lamp => lamp.total() == 0))
 }
 
 test "with one bit, a lamp at a quarter of the radius is lit a quarter of the time" {
-  dimmed = dim_text(rig_with("slots 64\nbits 1\narm 0 10 40\ncurrent-limit 999"), "circle 0 0 50")
+  dimmed = dimmed_of(rig_with("slots 64\nbits 1\narm 0 10 40\ncurrent-limit 999"), "circle 0 0 50")
   expect reds(dimmed, 0).sum() == 16 and reds(dimmed, 1).sum() == 64
 }
 
@@ -62,14 +51,10 @@ test "on a ring of one color, the slots that are rounded up are spread around it
 ) {
   lamps = "strip {angle} 1 2 24\nturns {direction.name}"
   hardware = rig_with("slots {slots}\nbits {bits}\n{lamps}\ncurrent-limit 500")
-  dimmed = dim_text(hardware, "color {Int(gray).hex(2).repeat(3)}\ncircle 0 0 50")
+  dimmed = dimmed_of(hardware, "color {Int(gray).hex(2).repeat(3)}\ncircle 0 0 50")
   for lamp in 0..24 {
     shown = reds(dimmed, lamp)
     high = shown.max() else panic("a turn has a slot")
-    rounded_up = List.filled_by(slots, slot => slot).filter(slot => shown[slot] == high)
-    for at, slot in rounded_up {
-      next = rounded_up.get(at + 1) else rounded_up[0] + slots
-      expect (next - slot) * rounded_up.size <= 4 * slots
-    }
+    expect_spread(List.filled_by(slots, slot => slot).filter(slot => shown[slot] == high), slots)
   }
 }

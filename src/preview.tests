@@ -1,25 +1,13 @@
-import ./drawing
-import ./raster
+import ./helpers { dimmed_of, rig_with, top_right }
 
-// Two arms, whose lamps are interleaved. It allows turns of 20,000 to 100,000 microseconds.
-fn preview(picture_text: Str, timings: Str, frames: Int, size: FrameSize) -> Image {
-  rig_lines = "slots 1800\nspeed 600 3000\nstrip 0 1 4 5\nstrip 180 3 4 5"
-  preview_of(rig_lines, picture_text, timings, frames, size)
-}
+// Their lamps are interleaved.
+const two_arms = "slots 1800\nstrip 0 1 4 5\nstrip 180 3 4 5"
 
-fn preview_of(
-  rig_lines: Str,
-  picture_text: Str,
-  timings: Str,
-  frames: Int,
-  size: FrameSize,
-) -> Image {
-  hardware = rig.parse("lamp-width 2\nchannel-current 1\ncurrent-limit 999\n{rig_lines}")
-  lamp_rings = rings.of(hardware)
-  image = drawing.parse(picture_text, hardware, lamp_rings).picture
-  dimmed = power.dim(hardware, raster.render(hardware, lamp_rings, image))
+// The rig allows turns of 20,000 to 100,000 microseconds, unless its lines give other speeds.
+fn preview(rig_lines: Str, picture_text: Str, timings: Str, frames: Int, size: FrameSize) -> Image {
+  hardware = rig_with(rig_lines)
   turns = motor.simulate(hardware, motor.parse(timings))
-  draw(hardware, lamp_rings, dimmed.slots, turns, frames, size)
+  draw(hardware, rings.of(hardware), dimmed_of(hardware, picture_text).slots, turns, frames, size)
 }
 
 // Shows a pixel that's mostly lit as #, the backdrop as a space, and anything else as a dot.
@@ -33,7 +21,7 @@ fn sketch(image: Image) -> List<Text> {
 }
 
 test "frames show the turns in order, with the picture upright" {
-  image = preview("polygon 0 0 0 50 50 50 50 0", "40000 40000 10000 40000", 3, 8)
+  image = preview(two_arms, top_right, "40000 40000 10000 40000", 3, 8)
   expect image.width == 16 and image.rows.size == 16
   expect sketch(image)[..8] == [
     " ......  ...##. ",
@@ -49,7 +37,7 @@ test "frames show the turns in order, with the picture upright" {
 }
 
 test "a flat color comes back as it was given, from the hub to the rim" {
-  image = preview("color ff8040\ncircle 0 0 50", "40000 40000", 2, 41)
+  image = preview(two_arms, "color ff8040\ncircle 0 0 50", "40000 40000", 2, 41)
   for y in 0..41 {
     for x in 0..41 {
       if F64(x - 20).hypot(F64(y - 20)) > 19.0 { continue }
@@ -63,10 +51,10 @@ test "a flat color comes back as it was given, from the hub to the rim" {
   }
 }
 
-expect preview("circle 0 0 50", "40000", 1, 1).rows.size == 1
+expect preview(two_arms, "circle 0 0 50", "40000", 1, 1).rows.size == 1
 
 test "a dark color is the same beside white as beside black, with many slots" {
-  image = preview_of(
+  image = preview(
     "slots 65535\nspeed 100 450\nstrip 0 1 2 5",
     "color {each("000000", "ffffff")}\ncircle 0 0 50\ncolor 101010\npolygon 0 0 0 50 -50 0",
     "200000 200000",
@@ -79,8 +67,8 @@ test "a dark color is the same beside white as beside black, with many slots" {
 }
 
 test "where two lamps overlap, there's a stripe with the light of both" {
-  rig_lines = "slots 1800\nspeed 600 3000\narm 0 10 20\narm 180 11.5"
-  image = preview_of(rig_lines, "color 808080\ncircle 0 0 50", "40000 40000", 2, 437)
+  rig_lines = "slots 1800\narm 0 10 20\narm 180 11.5"
+  image = preview(rig_lines, "color 808080\ncircle 0 0 50", "40000 40000", 2, 437)
 
   // A pixel is a tenth of a millimeter. Each lamp alone gives 7/8 of the gray, which is 78 in hex,
   // and from 10.5 to 11 mm they give twice that, which is a5. Dithering can add or take one.
@@ -91,8 +79,8 @@ test "where two lamps overlap, there's a stripe with the light of both" {
 
 test "a dead lamp's ring is black, and the others stay where they were" {
   dead = each(1, 2, 3)
-  rig_lines = "slots 1800\nspeed 600 3000\narm 0 5 12 20\ndead {dead}"
-  image = preview_of(rig_lines, "color 808080\ncircle 0 0 50", "40000 40000", 2, 109)
+  rig_lines = "slots 1800\narm 0 5 12 20\ndead {dead}"
+  image = preview(rig_lines, "color 808080\ncircle 0 0 50", "40000 40000", 2, 109)
 
   // A pixel is 0.4 mm. Dithering can add or take one.
   for lamp, pixels in [12, 30, 50] {

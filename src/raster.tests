@@ -1,41 +1,25 @@
-import ./drawing
-
-fn rig_with(lines: Str) -> Rig {
-  rig.parse("lamp-width 2\nspeed 1 9\nchannel-current 1\ncurrent-limit 1\n{lines}")
-}
-
-fn render_text(rig_lines: Str, picture_text: Str) -> List<List<Cell>> {
-  hardware = rig_with(rig_lines)
-  render_rings(hardware, rings.of(hardware), picture_text)
-}
-
-fn render_rings(hardware: Rig, lamp_rings: [Ring], picture_text: Str) -> List<List<Cell>> {
-  image = drawing.parse(picture_text, hardware, lamp_rings).picture
-  render(hardware, lamp_rings, image)
-}
+import ./helpers { cells_of, cells_on, rig_with, rings_with, top_right }
 
 // One lamp's red light in each slot.
 fn percentages(slots: [List<Cell>], lamp: Int) -> List<Int> {
   slots.map(cells => (100 * Int(cells[lamp].color.red) + full_light / 2) / full_light)
 }
 
-const top_right = "polygon 0 0 0 50 50 50 50 0"
-
 test "a lamp is lit while it's over the shape" {
-  slots = render_text("slots 4\narm 0 20\narm 90 10\narm 45 40", top_right)
+  slots = cells_of(rig_with("slots 4\narm 0 20\narm 90 10\narm 45 40"), top_right)
   expect percentages(slots, 0) == [50, 0, 0, 0]
   expect percentages(slots, 1) == [0, 0, 0, 25]
   expect percentages(slots, 2) == [50, 0, 0, 50]
 }
 
 test "turning the other way doesn't mirror the picture" {
-  slots = render_text("slots 4\nturns counterclockwise\narm 0 20\narm 90 10", top_right)
+  slots = cells_of(rig_with("slots 4\nturns counterclockwise\narm 0 20\narm 90 10"), top_right)
   expect percentages(slots, 0) == [0, 0, 0, 100]
   expect percentages(slots, 1) == [50, 0, 0, 0]
 }
 
 test "with an odd number of slots, an opposite arm is half a slot out of step" {
-  slots = render_text("slots 3\narm 0 20\narm 180 20", top_right)
+  slots = cells_of(rig_with("slots 3\narm 0 20\narm 180 20"), top_right)
   expect percentages(slots, 0) == [75, 0, 0]
   expect percentages(slots, 1) == [0, 50, 25]
 }
@@ -43,12 +27,12 @@ test "with an odd number of slots, an opposite arm is half a slot out of step" {
 test "shapes that meet or overlap at the starting angle light it just once" {
   halves = "polygon 0 -50 0 50 50 50 50 -50\npolygon 0 -50 0 50 -50 50 -50 -50"
   picture_text = each(halves, "{halves}\ncircle 0 20 5", "circle 0 1 30")
-  slots = render_text("slots {each(1, 7, 64)}\narm {each(0, 1, 359)} 20", picture_text)
+  slots = cells_of(rig_with("slots {each(1, 7, 64)}\narm {each(0, 1, 359)} 20"), picture_text)
   expect slots.all(cells => cells[0].color == color.white)
 }
 
 test "a dead lamp keeps its place and is dark, and the one opposite it goes on painting" {
-  slots = render_text("slots 4\narm 0 20 10\narm 180 20\ndead 1", top_right)
+  slots = cells_of(rig_with("slots 4\narm 0 20 10\narm 180 20\ndead 1"), top_right)
   expect percentages(slots, 0) == [0, 0, 0, 0]
   expect percentages(slots, 1) == [50, 0, 0, 0]
   expect percentages(slots, 2) == [0, 0, 100, 0]
@@ -65,10 +49,9 @@ test "opposite arms have the same cells, half a turn apart" (
   x: Coordinate,
   y: Coordinate,
 ) {
-  slots = render_text(
-    "slots {2 * half}\nturns {direction.name}\narm {angle} 0 5 20\narm {angle + 180} 20 5 0",
-    "color 4080ff\ncircle {x} {y} 17\ncolor ff0000\ntext 3 {y} {x} 30 R",
-  )
+  arms = "arm {angle} 0 5 20\narm {angle + 180} 20 5 0"
+  hardware = rig_with("slots {2 * half}\nturns {direction.name}\n{arms}")
+  slots = cells_of(hardware, "color 4080ff\ncircle {x} {y} 17\ncolor ff0000\ntext 3 {y} {x} 30 R")
 
   for at, cells in slots { expect cells == slots[(at + half) % slots.size].reversed() }
 }
@@ -80,8 +63,8 @@ test "each slot has the average of what its lamp passes" (
   x: Coordinate,
   y: Coordinate,
 ) {
-  slots =
-    render_text("slots {count}\nturns {direction.name}\narm {angle} 20", "circle {x} {y} 17.5")
+  hardware = rig_with("slots {count}\nturns {direction.name}\narm {angle} 20")
+  slots = cells_of(hardware, "circle {x} {y} 17.5")
   for slot, percentage in percentages(slots, 0) {
     var inside = 0
     for sample in 0..100 {
@@ -113,11 +96,11 @@ test "but for their shares, working lamps paint as they would with the dead ones
   }
 
   picture_text = "circle 0 0 99\ncolor 4080ff\ncircle {x} 3 17"
-  shares = rings.of(rig_with(whole)).map(ring => ring.share)
-  var lamp_rings = rings.of(rig_with(without_dead))
+  shares = rings_with(whole).map(ring => ring.share)
+  var lamp_rings = rings_with(without_dead)
   for at, share in shares { lamp_rings[at].share = share }
-  expected = render_rings(rig_with(without_dead), lamp_rings, picture_text)
-  for slot, cells in render_text(whole, picture_text) {
+  expected = cells_on(rig_with(without_dead), lamp_rings, picture_text)
+  for slot, cells in cells_of(rig_with(whole), picture_text) {
     var working = List<Cell>()
     for at, (_, _, is_dead) in lamps {
       if is_dead { expect cells[at] == unlit } else { working.push(cells[at]) }

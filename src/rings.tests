@@ -1,15 +1,12 @@
+import ./helpers { rings_with }
 import ./source
-
-fn rings_for(lamps: Str) -> List<Ring> {
-  of(rig.parse("slots 8\nlamp-width 2\nspeed 1 9\nchannel-current 1\ncurrent-limit 1\n{lamps}"))
-}
 
 // The band's edges, in millimeters.
 fn Ring.inner(self) -> F64 { F64(@band.inner) / 1e6 }
 fn Ring.outer(self) -> F64 { F64(@band.outer) / 1e6 }
 
 fn percentages(lamps: Str) -> List<Int> {
-  rings_for(lamps).map(ring => (100.0 * ring.share).round().to_int() else panic("NaN"))
+  rings_with(lamps).map(ring => (100.0 * ring.share).round().to_int() else panic("NaN"))
 }
 
 test "a lamp's share is in proportion to its radius, however far apart the lamps are" {
@@ -18,11 +15,11 @@ test "a lamp's share is in proportion to its radius, however far apart the lamps
 
 test "lamps on the same ring split its share" {
   expect percentages("arm 0 10 20\narm 180 10") == [25, 100]
-  expect rings_for("arm 0 10 20\narm 180 10").map(ring => ring.lamps) == [[0, 2], [1]]
+  expect rings_with("arm 0 10 20\narm 180 10").map(ring => ring.lamps) == [[0, 2], [1]]
 }
 
 test "lamps that overlap split the band between them" {
-  expect rings_for("arm 0 10 12 20\narm 180 11 13 20.5").map(ring => (ring.inner(), ring.outer()))
+  expect rings_with("arm 0 10 12 20\narm 180 11 13 20.5").map(ring => (ring.inner(), ring.outer()))
     == [(9.25, 10.5), (10.5, 11.5), (11.5, 12.5), (12.5, 13.75), (19.0, 20.25), (20.25, 21.5)]
 }
 
@@ -35,7 +32,7 @@ test "a lamp on the hub is dim, but not dark" { expect percentages("arm 0 0 5") 
 test "a dead lamp is on no ring, and has no say in how bright the others are" {
   expect percentages("arm 0 25 50 100\ndead 2") == [25, 100]
   expect percentages("arm 0 25 50 100\ndead 3") == [50, 100]
-  expect rings_for("arm 0 10 20\narm 180 10 30\ndead 1 4").map(ring => ring.lamps) == [[2], [1]]
+  expect rings_with("arm 0 10 20\narm 180 10 30\ndead 1 4").map(ring => ring.lamps) == [[2], [1]]
 }
 
 test "a lamp whose twin has died lights their ring alone" {
@@ -45,7 +42,7 @@ test "a lamp whose twin has died lights their ring alone" {
 }
 
 test "lamps that overlap a dead one take over its band" {
-  expect rings_for("strip 0 10 1 5\ndead 3").map(ring => (ring.inner(), ring.outer()))
+  expect rings_with("strip 0 10 1 5\ndead 3").map(ring => (ring.inner(), ring.outer()))
     == [(9.0, 10.5), (10.5, 12.0), (12.0, 13.5), (13.5, 15.0)]
 }
 
@@ -57,7 +54,7 @@ test "a tiny share is still exact" { expect_even(183, List.filled(3591, u8(0))) 
 
 fn expect_even(first: u8, others: [u8]) {
   radii = others.map(radius => source.show_thousandths(Int(radius) * 100)).join(" ")
-  rings = rings_for("arm 0 {first} {radii}")
+  rings = rings_with("arm 0 {first} {radii}")
   expect rings.any(ring => ring.share == 1.0)
 
   densities = rings.map(ring => {
@@ -80,7 +77,7 @@ fn swept_by_both(one: Int, other: Int) -> F64 {
 // lamp, far from the rest, says what 1 is.
 fn brightness(radii: [Int]) -> List<F64> {
   all = radii + [100_000]
-  rings = rings_for("arm 0 {all.map(radius => source.show_thousandths(10 * radius)).join(" ")}")
+  rings = rings_with("arm 0 {all.map(radius => source.show_thousandths(10 * radius)).join(" ")}")
   var densities = List.filled(all.size, 0.0)
   for ring in rings {
     for lamp in ring.lamps {
@@ -171,7 +168,7 @@ test "only the bands that face a gap in a chain differ from those with the dead 
     }
   }
 
-  var expected = rings_for(without_dead).map(ring => (ring.radius / 10, ring.band))
+  var expected = rings_with(without_dead).map(ring => (ring.radius / 10, ring.band))
   for at in 1..expected.size {
     (below, above) = (expected[at - 1].0, expected[at].0)
     if every place in below..above { radii.any(radius => (radius - place).abs() < 100) } {
@@ -181,12 +178,12 @@ test "only the bands that face a gap in a chain differ from those with the dead 
     }
   }
 
-  expect rings_for(whole).map(ring => (ring.radius / 10, ring.band)) == expected
+  expect rings_with(whole).map(ring => (ring.radius / 10, ring.band)) == expected
 }
 
 test "a strip is even beside its dead lamps, as far as their neighbors reach" {
   (pitch, dead) = (each(50, 70, 100, 140, 199), each("15", "15 16", "15 16 17 18", "15 17"))
-  rings = rings_for("strip 0 20 {source.show_thousandths(10 * pitch)} 40\ndead {dead}")
+  rings = rings_with("strip 0 20 {source.show_thousandths(10 * pitch)} 40\ndead {dead}")
 
   // Between the first lamp and the last, all that any lamp sweeps is in the band of one.
   for step in 0..39 * pitch {

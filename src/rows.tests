@@ -1,12 +1,8 @@
-fn rings_of(lamps: Str) -> List<Ring> {
-  rings.of(
-    rig.parse("{lamps}\nslots 1\nlamp-width 1\nspeed 1 9\nchannel-current 1\ncurrent-limit 1")
-  )
-}
+import ./helpers { rings_with }
 
 // The radius of each row from -2 to 6, in millimeters, or a dash if it has no ring.
 fn radii(lamps: Str, side: Side, inner: Micrometers, outer: Micrometers) -> Text {
-  lamp_rings = rings_of(lamps)
+  lamp_rings = rings_with("{lamps}\nlamp-width 1")
   rows = between(lamp_rings, 1000, side, inner, outer)
   List
     .filled_by(9, at => {

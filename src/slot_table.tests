@@ -1,13 +1,11 @@
-fn rig_with(lines: Str) -> Rig {
-  rig.parse("lamp-width 2\nspeed 600 1800\nchannel-current 1\ncurrent-limit 99\n{lines}")
-}
+import ./helpers { rig_with }
 
 test "the format, worked by hand" {
   slots: List<List<Levels>> = [
     [Levels { red: 1, green: 2, blue: 3 }],
     [Levels { red: 7, green: 0, blue: 4 }],
   ]
-  bytes = encode(rig_with("slots 2\nbits 3\narm 0 1"), slots)
+  bytes = encode(rig_with("slots 2\nbits 3\nspeed 600 1800\narm 0 1"), slots)
   expect bytes[..8] == ['S', 'P', 'N', '1', 2, 0, 1, 0]
   expect bytes.le32(8) == 33_334 and bytes.le32(12) == 100_000
   expect bytes[16..] == [3, 0, 0, 0, 0b11_010_001, 0b0, 0b00_000_111, 0b1]
