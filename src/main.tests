@@ -1,8 +1,9 @@
 // These tests run the real main on a simulated machine.
 import server/scenarios { CommandResult, read_file, read_file_bytes, run_command, write_file }
 import ./controller
+import ./helpers { expect_spread, rig_text }
 
-const rig_text = """
+const small_rig = """
   slots 4
   bits 8
   turns clockwise
@@ -16,7 +17,7 @@ const rig_text = """
   """
 
 // Only the red quarter is within the lamps' reach.
-const picture_text = """
+const small_picture = """
   color ff0000
   polygon 0 0 0 90 90 90 90 0
   circle 0 70 5
@@ -27,27 +28,80 @@ const picture_text = """
 const arguments = "rig picture timings --table out --preview view --size 8"
 
 fn with_tool(scene: fn()) {
-  files = [("rig", rig_text), ("picture", picture_text), ("timings", "50000 50000\n50500")]
+  files = [("rig", small_rig), ("picture", small_picture), ("timings", "50000 50000\n50500")]
   scenarios.run(main, autostart: false, files: files.map(x => (x.0, x.1.bytes)), scene)
+}
+
+const usual_settings = """
+  lamp-width 5
+  slots 360
+  speed 900 1800
+  channel-current 20
+  current-limit 2000
+  """
+
+const white_disk = "circle 0 0 200"
+
+// Runs with four steady turns, on a rig of these lines and the usual settings that they leave out.
+fn run_steady(rig_lines: Str, picture: Str) -> CommandResult {
+  write_file("rig", rig_text(rig_lines, usual_settings))
+  write_file("picture", picture)
+  write_file("timings", "50000 50000 50000 50000\n")
+  run_command(arguments)
+}
+
+const steady_motor = "lit in 3 of 4 turns, and within 0.0 degrees of upright"
+
+// What a run that succeeds gives, from the lines of its summary.
+fn success(
+  table: Str,
+  current: Str,
+  motor: Str = steady_motor,
+  words: [Str] = [],
+) -> CommandResult {
+  words_lines = words.map(line => "words:   {line}\n").join("")
+  CommandResult { stdout: "table:   {table}\ncurrent: {current}\nmotor:   {motor}\n{words_lines}" }
 }
 
 fn refusal(exit_code: u8, message: Str) -> CommandResult {
   CommandResult { exit_code, stderr: "spinarm: {message}\n" }
 }
 
+fn expect_nothing_written() {
+  expect read_file_bytes("out") is none and read_file_bytes("view") is none
+}
+
+// Expects a mistake in a file, at a place such as "rig:3", to have stopped the run.
+fn expect_mistake_at(place: Str, result: CommandResult) {
+  expect result.exit_code == 1 and result.stdout == ""
+  expect result.stderr.starts_with("spinarm: {place}: ")
+  expect_nothing_written()
+}
+
+// The bytes of each slot in the saved table. With 8 bits, that's each lamp's red, green and blue.
+fn saved_slots(lamps: Int, bits: Int = 8) -> List<List<u8>> {
+  table = read_file_bytes("out") else panic("there's no table")
+  table[20..].chunks((3 * lamps * bits).ceil_div(8)).map(slot => copy slot)
+}
+
+// For each lamp in the saved table, the levels that its three colors ever have.
+fn levels_used(lamps: Int) -> List<List<u8>> {
+  slots = saved_slots(lamps)
+  List.filled_by(lamps, lamp => {
+    Set.of(slots.flat_map(slot => copy slot[3 * lamp..3 * lamp + 3])).keys().sorted()
+  })
+}
+
 test "a whole run" with scenarios {
   with_tool(() => {
-    summary = """
-      table:   4 slots of 2 lamps, in 44 bytes
-      current: at most 21 of 100 mA, at 100% brightness
-      motor:   lit in 2 of 3 turns, and within 3.6 degrees of upright
-
-      """
-    expect run_command(arguments) == CommandResult { stdout: summary }
+    expect run_command(arguments) == success(
+      "4 slots of 2 lamps, in 44 bytes",
+      "at most 21 of 100 mA, at 100% brightness",
+      motor: "lit in 2 of 3 turns, and within 3.6 degrees of upright",
+    )
 
     // The inner lamp is half as bright, and reaches the red quarter half a turn later.
-    packed = read_file_bytes("out") else panic("there's no table")
-    expect packed[20..].chunks(6).map(slot => copy slot)
+    expect saved_slots(2)
       == [[255, 0, 0, 0, 0, 0], [0, 0, 0, 0, 0, 0], [0, 0, 0, 127, 0, 0], [0, 0, 0, 0, 0, 0]]
     expect read_file_bytes("view") is some(file) and file.be32(16) == 8 and file.be32(20) == 8
   })
@@ -85,7 +139,7 @@ test "an input is never overwritten" with scenarios {
   with_tool(() => {
     expect run_command(arguments.replace("out", "./rig"))
       == refusal(2, "writing ./rig would overwrite rig")
-    expect read_file("rig") == rig_text
+    expect read_file("rig") == small_rig
   })
 }
 
@@ -93,7 +147,7 @@ test "the preview never overwrites an input or the table" with scenarios {
   with_tool(() => {
     expect run_command(arguments.replace(" view", " timings"))
       == refusal(2, "writing timings would overwrite timings")
-    expect read_file_bytes("out") is none
+    expect_nothing_written()
     expect run_command(arguments.replace(" view", " ./out"))
       == refusal(2, "writing ./out would overwrite out")
     expect read_file_bytes("out") is some(file) and file.starts_with("SPN1")
@@ -155,7 +209,7 @@ test "the summary's tilt is that of the slots that really show" (jolts: Jolts) w
   with_tool(() => {
     // Each jolt is followed by two turns that differ only a little, so that small tilts are tried.
     times = jolts.flat_map(((time, drift)) => [time, time + drift % 40, time + 2 * (drift % 40)])
-    text = rig_text.replace("slots 4", "slots 240").replace("600 1800", "30000 120000")
+    text = small_rig.replace("slots 4", "slots 240").replace("600 1800", "30000 120000")
     write_file("rig", text)
     write_file("timings", times.map(time => "{time}").join(" "))
     words = run_command(arguments).stdout.lines()[2].words().list()
@@ -182,27 +236,11 @@ test "a mistake on any line of any input is reported there, and nothing is writt
     before = lines[..at] + [copy "".bytes, copy "  # a comment".bytes]
     write_file(name, (before + [mistake] + lines[at..]).join(each("\n", "\r\n").bytes))
 
-    result = run_command(arguments)
-    expect result.exit_code == 1 and result.stderr.starts_with("spinarm: {name}:{at + 3}: ")
-    expect read_file_bytes("out") is none and read_file_bytes("view") is none
+    expect_mistake_at("{name}:{at + 3}", run_command(arguments))
   })
 }
 
-const nine_lamps = """
-  strip 0 70 7 9
-  lamp-width 5
-  slots 360
-  speed 900 1800
-  channel-current 20
-  current-limit 2000
-  """
-
-fn run_words(hardware: Str, words: Str) -> CommandResult {
-  write_file("rig", hardware)
-  write_file("picture", words)
-  write_file("timings", "50000 50000 50000 50000\n")
-  run_command(arguments)
-}
+const nine_lamps = "strip 0 70 7 9"
 
 test "words over and under the hub" with scenarios {
   with_tool(() => {
@@ -210,20 +248,18 @@ test "words over and under the hub" with scenarios {
       over 4 0 360 84 126 "L"
       under 4 180 360 84 126 "L"
       """
-    summary = """
-      table:   360 slots of 9 lamps, in 9,740 bytes
-      current: at most 350.118 of 2000 mA, at 100% brightness
-      motor:   lit in 3 of 4 turns, and within 0.0 degrees of upright
-      words:   line 1 is on the rings from 84 to 126 mm, and takes 25.1 degrees
-      words:   line 2 is on the rings from 84 to 126 mm, and takes 25.1 degrees
-
-      """
-    expect run_words(nine_lamps, words) == CommandResult { stdout: summary }
+    expect run_steady(nine_lamps, words)
+      == success(
+        "360 slots of 9 lamps, in 9,740 bytes",
+        "at most 350.118 of 2000 mA, at 100% brightness",
+        words: [
+          "line 1 is on the rings from 84 to 126 mm, and takes 25.1 degrees",
+          "line 2 is on the rings from 84 to 126 mm, and takes 25.1 degrees",
+        ],
+      )
 
     // A slot is a degree, so each L lights the slots that 8.73 degrees to each side reach into.
-    slots = (read_file_bytes("out") else panic("there's no table"))[20..].chunks(27)
-      .map(slot => copy slot)
-    for slot, levels in slots {
+    for slot, levels in saved_slots(9) {
       for lamp in 0..9 {
         is_over = lamp >= 2 and (351 <= slot <= 353 or (lamp == 2 and (slot > 353 or slot <= 8)))
         is_under = lamp >= 2 and (186 <= slot <= 188 or (lamp == 8 and 171 <= slot < 186))
@@ -238,11 +274,7 @@ test "narrowed words on opposite arms, turning the other way" with scenarios {
     hardware = """
       strip 0 20 16.7 12
       strip 180 20 16.7 12
-      lamp-width 5
-      slots 360
       turns counterclockwise
-      speed 900 1800
-      channel-current 20
       idle-current 1
       current-limit 150
       """
@@ -253,40 +285,30 @@ test "narrowed words on opposite arms, turning the other way" with scenarios {
       color 00ffff
       under 8 180 90.5 0 120 "JO"
       """
-    summary = """
-      table:   360 slots of 24 lamps, in 25,940 bytes
-      current: at most 149.961 of 150 mA, at 52% brightness
-      motor:   lit in 3 of 4 turns, and within 0.0 degrees of upright
-      words:   line 3 is on the rings from 103.5 to 203.7 mm, and takes 360.0 degrees
-      words:   line 5 is on the rings from 20 to 120.2 mm, and takes 90.5 degrees
-
-      """
-    expect run_words(hardware, words) == CommandResult { stdout: summary }
+    expect run_steady(hardware, words)
+      == success(
+        "360 slots of 24 lamps, in 25,940 bytes",
+        "at most 149.961 of 150 mA, at 52% brightness",
+        words: [
+          "line 3 is on the rings from 103.5 to 203.7 mm, and takes 360.0 degrees",
+          "line 5 is on the rings from 20 to 120.2 mm, and takes 90.5 degrees",
+        ],
+      )
   })
 }
 
 test "words with tails, on the rings of two arms and across the starting angle" with scenarios {
   with_tool(() => {
-    hardware = """
-      strip 0 50 10 8
-      strip 180 55 10 8
-      lamp-width 5
-      slots 720
-      speed 900 1800
-      channel-current 20
-      current-limit 2000
-      """
+    hardware = "strip 0 50 10 8\nstrip 180 55 10 8\nslots 720"
     words = """
       over 3 350 180 67.5 112.5 "Egg"
       """
-    summary = """
-      table:   720 slots of 16 lamps, in 34,580 bytes
-      current: at most 228.236 of 2000 mA, at 100% brightness
-      motor:   lit in 3 of 4 turns, and within 0.0 degrees of upright
-      words:   line 1 is on the rings from 70 to 115 mm, and takes 89.2 degrees
-
-      """
-    expect run_words(hardware, words) == CommandResult { stdout: summary }
+    expect run_steady(hardware, words)
+      == success(
+        "720 slots of 16 lamps, in 34,580 bytes",
+        "at most 228.236 of 2000 mA, at 100% brightness",
+        words: ["line 1 is on the rings from 70 to 115 mm, and takes 89.2 degrees"],
+      )
   })
 }
 
@@ -297,14 +319,12 @@ test "hidden words are still in the summary" with scenarios {
       color 000000
       circle 0 0 200
       """
-    summary = """
-      table:   360 slots of 9 lamps, in 9,740 bytes
-      current: at most 0 of 2000 mA, at 100% brightness
-      motor:   lit in 3 of 4 turns, and within 0.0 degrees of upright
-      words:   line 1 is on the rings from 70 to 112 mm, and takes 49.1 degrees
-
-      """
-    expect run_words(nine_lamps, words) == CommandResult { stdout: summary }
+    expect run_steady(nine_lamps, words)
+      == success(
+        "360 slots of 9 lamps, in 9,740 bytes",
+        "at most 0 of 2000 mA, at 100% brightness",
+        words: ["line 1 is on the rings from 70 to 112 mm, and takes 49.1 degrees"],
+      )
   })
 }
 
@@ -312,7 +332,7 @@ test "half a tenth of a degree of room rounds up" with scenarios {
   with_tool(() => {
     (room, shown) =
       each(("20.049", "20.0"), ("20.05", "20.1"), ("20.25", "20.3"), ("19.95", "20.0"))
-    expect run_words(nine_lamps, "over 4 0 {room} 84 126 L").stdout.ends_with(" {shown} degrees\n")
+    expect run_steady(nine_lamps, "over 4 0 {room} 84 126 L").stdout.ends_with(" {shown} degrees\n")
   })
 }
 
@@ -325,38 +345,16 @@ test "words that can't be set are a mistake on their line, and nothing is writte
       ("over 4 0 180 84 126 \"A\"\n\nunder 4 180 180 84 126 \"\"\n", 3),
     )
 
-    result = run_words(nine_lamps, words)
-    expect result.exit_code == 1 and result.stdout == ""
-    expect result.stderr.starts_with("spinarm: picture:{line}: ")
-    expect read_file_bytes("out") is none and read_file_bytes("view") is none
+    expect_mistake_at("picture:{line}", run_steady(nine_lamps, words))
   })
 }
 
-// The rig is these lines and then the settings that they leave out.
-fn run_disk(lamps: Str, limit: Int, ink: Str = "ffffff") -> CommandResult {
-  settings = "lamp-width 5\nslots 360\nspeed 900 1800\nchannel-current 20\nidle-current 1"
-  run_words("{lamps}\n{settings}\ncurrent-limit {limit}\n", "color {ink}\ncircle 0 0 200\n")
-}
-
-fn steady_run(table_line: Str, current_line: Str) -> CommandResult {
-  motor_line = "lit in 3 of 4 turns, and within 0.0 degrees of upright"
-  CommandResult {
-    stdout: "table:   {table_line}\ncurrent: {current_line}\nmotor:   {motor_line}\n",
-  }
-}
-
-// For each lamp in the saved table, the levels that its three colors ever have.
-fn levels_used(lamps: Int) -> List<List<u8>> {
-  slots = (read_file_bytes("out") else panic("there's no table"))[20..].chunks(3 * lamps)
-    .map(slot => copy slot)
-  List.filled_by(lamps, lamp => {
-    Set.of(slots.flat_map(slot => copy slot[3 * lamp..3 * lamp + 3])).keys().sorted()
-  })
-}
+// Each of these lamps draws 1 mA when it's dark.
+fn with_supply(lamps: Str, limit: Int) -> Text { "{lamps}\nidle-current 1\ncurrent-limit {limit}" }
 
 test "a dead lamp is dark, and draws only its idle current" with scenarios {
   with_tool(() => {
-    expect run_disk("arm 0 25 50 100\ndead 2", 80) == steady_run(
+    expect run_steady(with_supply("arm 0 25 50 100\ndead 2", 80), white_disk) == success(
       "360 slots of 3 lamps (1 dead), in 3,260 bytes",
       "at most 78.059 of 80 mA, at 100% brightness",
     )
@@ -366,7 +364,7 @@ test "a dead lamp is dark, and draws only its idle current" with scenarios {
 
 test "when the outermost lamp dies, the next runs at full" with scenarios {
   with_tool(() => {
-    expect run_disk("arm 0 25 50 100\ndead 3", 500) == steady_run(
+    expect run_steady(with_supply("arm 0 25 50 100\ndead 3", 500), white_disk) == success(
       "360 slots of 3 lamps (1 dead), in 3,260 bytes",
       "at most 93.118 of 500 mA, at 100% brightness",
     )
@@ -376,7 +374,8 @@ test "when the outermost lamp dies, the next runs at full" with scenarios {
 
 test "dead lamps that are named early and twice, on a strip through the hub" with scenarios {
   with_tool(() => {
-    expect run_disk("dead 3 1\nstrip 0 85 -50 4\ndead 3  # again", 500, "ff0000") == steady_run(
+    lamps = "dead 3 1\nstrip 0 85 -50 4\ndead 3  # again"
+    expect run_steady(with_supply(lamps, 500), "color ff0000\n{white_disk}") == success(
       "360 slots of 4 lamps (2 dead), in 4,340 bytes",
       "at most 34.824 of 500 mA, at 100% brightness",
     )
@@ -386,7 +385,7 @@ test "dead lamps that are named early and twice, on a strip through the hub" wit
 
 test "the last working lamp is dimmed to what the dead ones leave of the limit" with scenarios {
   with_tool(() => {
-    expect run_disk("arm 0 25 50 100\ndead 1 2", 33) == steady_run(
+    expect run_steady(with_supply("arm 0 25 50 100\ndead 1 2", 33), white_disk) == success(
       "360 slots of 3 lamps (2 dead), in 3,260 bytes",
       "at most 32.883 of 33 mA, at 49% brightness",
     )
@@ -402,10 +401,7 @@ test "a mistake in a 'dead' line is reported there, and nothing is written" with
       ("arm 0 25 50 100\ndead", 2),
     )
 
-    result = run_disk(lamps, 500)
-    expect result.exit_code == 1 and result.stdout == ""
-    expect result.stderr.starts_with("spinarm: rig:{line}: ")
-    expect read_file_bytes("out") is none and read_file_bytes("view") is none
+    expect_mistake_at("rig:{line}", run_steady(with_supply(lamps, 500), white_disk))
   })
 }
 
@@ -413,41 +409,28 @@ test "bent words are set on the rings that still have a working lamp" with scena
   with_tool(() => {
     // The third lamp is at 84 mm. Without it that's a tie between 77 and 91, which goes outward.
     words = "over 4 0 360 84 126 L"
-    refused = run_words("{nine_lamps}\ndead 3", words)
+    refused = run_steady("{nine_lamps}\ndead 3", words)
     expect refused.exit_code == 1 and refused.stderr.contains("only 6 from 91 to 126 mm")
 
-    moved = run_words("{nine_lamps}\ndead 3", words.replace("84", "83"))
+    moved = run_steady("{nine_lamps}\ndead 3", words.replace("84", "83"))
     expect moved.stdout.contains("on the rings from 77 to 126 mm")
     expect levels_used(9).map(levels => levels.size > 1)
       == [false, true, false, true, true, true, true, true, true]
 
-    with_twin = run_words("{nine_lamps}\narm 180 84\ndead 3", words)
+    with_twin = run_steady("{nine_lamps}\narm 180 84\ndead 3", words)
     expect with_twin.stdout.contains("on the rings from 84 to 126 mm")
   })
 }
 
-// The rig is these lines and then the settings that they leave out.
-fn run_picture(lines: Str, picture: Str) -> CommandResult {
-  run_words("{lines}\nspeed 900 1800\nchannel-current 20\ncurrent-limit 2000\n", picture)
-}
-
-// One lamp's red level in each slot of a saved table that has 8 bits.
-fn reds(lamp: Int, lamps: Int) -> List<u8> {
-  (read_file_bytes("out") else panic("there's no table"))[20..].chunks(3 * lamps)
-    .map(slot => slot[3 * lamp])
-}
-
 // These two corners are on the one lamp's ring, and differ only in their last digits.
-const one_ring = "arm 0 126\nlamp-width 7\nslots 360"
+const one_ring = "arm 0 126\nlamp-width 7"
 const first_corner = "49.63668060845986 115.81105274615953"
 const last_corner = "49.63668060845984 115.81105274615955"
 
 test "an outline that ends almost where it began gains no arc" with scenarios {
   with_tool(() => {
-    expect run_picture(one_ring, "polygon {first_corner}  0 0  100 0  {last_corner}") == steady_run(
-      "360 slots of 1 lamp, in 1,100 bytes",
-      "at most 0 of 2000 mA, at 100% brightness",
-    )
+    expect run_steady(one_ring, "polygon {first_corner}  0 0  100 0  {last_corner}")
+      == success("360 slots of 1 lamp, in 1,100 bytes", "at most 0 of 2000 mA, at 100% brightness")
   })
 }
 
@@ -458,24 +441,22 @@ test "an outline that ends almost where it began loses no arc" with scenarios {
       color 000000
       polygon 0 0  200 240  200 -50
       """
-    expect run_picture(one_ring, picture) == steady_run(
-      "360 slots of 1 lamp, in 1,100 bytes",
-      "at most 60 of 2000 mA, at 100% brightness",
-    )
-    for slot, red in reds(0, 1) {
+    expect run_steady(one_ring, picture)
+      == success("360 slots of 1 lamp, in 1,100 bytes", "at most 60 of 2000 mA, at 100% brightness")
+    for slot, levels in saved_slots(1) {
       if slot != 23 and slot != 39 {
-        expect red == if 24 <= slot <= 38 { 255 } else { 0 }
+        expect levels[0] == if 24 <= slot <= 38 { 255 } else { 0 }
       }
     }
   })
 }
 
-fn dead_in_strip(pitch: Str) -> Text { "strip 0 50 {pitch} 40\ndead 15\nlamp-width 5\nslots 360" }
+fn dead_in_strip(pitch: Str) -> Text { "strip 0 50 {pitch} 40\ndead 15" }
 
 test "the lamps beside a dead one take over its band, when they only just meet" with scenarios {
   with_tool(() => {
     rig_lines = "{dead_in_strip("2.5")}\narm 0 200"
-    expect run_picture(rig_lines, "circle 0 0 83\ncolor 000000\ncircle 0 0 81") == steady_run(
+    expect run_steady(rig_lines, "circle 0 0 83\ncolor 000000\ncircle 0 0 81") == success(
       "360 slots of 41 lamps (1 dead), in 44,300 bytes",
       "at most 18.824 of 2000 mA, at 100% brightness",
     )
@@ -486,7 +467,7 @@ test "the lamps beside a dead one take over its band, when they only just meet" 
 test "the lamps beside a dead one take what they can reach, when they don't meet" with scenarios {
   with_tool(() => {
     rig_lines = "{dead_in_strip("3.5")}\narm 0 200"
-    expect run_picture(rig_lines, "circle 0 0 104\ncolor 000000\ncircle 0 0 97") == steady_run(
+    expect run_steady(rig_lines, "circle 0 0 104\ncolor 000000\ncircle 0 0 97") == success(
       "360 slots of 41 lamps (1 dead), in 44,300 bytes",
       "at most 26.118 of 2000 mA, at 100% brightness",
     )
@@ -498,8 +479,8 @@ test "a white disk has no gray ring beside a dead lamp" with scenarios {
   with_tool(() => {
     // Their bands are 81.25 to 85 and 85 to 88.75 mm. The outermost lamp's, 146.25 to 148.85 mm, is
     // at 255.
-    rig_lines = "{dead_in_strip("2.5")}\nspeed 900 1800\nchannel-current 20\ncurrent-limit 2400"
-    expect run_words(rig_lines, "circle 0 0 200").stdout.contains("at 100% brightness")
+    rig_lines = "{dead_in_strip("2.5")}\ncurrent-limit 2400"
+    expect run_steady(rig_lines, white_disk).stdout.contains("at 100% brightness")
     expect levels_used(40)[13..16] == [[207, 208], [0], [216, 217]]
   })
 }
@@ -510,12 +491,12 @@ test "bent words are refused if their rows would run together" with scenarios {
       over 3 180 160 70 112 "BEES"
       over 3 0 160 70 91 "BEES"
       """
-    result = run_picture("strip 0 49 7 12\nstrip 180 49.1 7 12\nlamp-width 7\nslots 360", words)
+    result = run_steady("strip 0 49 7 12\nstrip 180 49.1 7 12\nlamp-width 7", words)
     expect result == refusal(
       1,
       "picture:2: the rings at 70 and 70.1 mm are too close for two rows, which need a quarter of lamp-width between them: move the inner and outer radii further apart, or space the lamps further apart",
     )
-    expect read_file_bytes("out") is none and read_file_bytes("view") is none
+    expect_nothing_written()
   })
 }
 
@@ -526,45 +507,39 @@ test "rows may be exactly a quarter of a lamp's width apart" with scenarios {
       color 000000
       circle 0 0 200
       """
-    summary = """
-      table:   360 slots of 7 lamps, in 7,580 bytes
-      current: at most 0 of 2000 mA, at 100% brightness
-      motor:   lit in 3 of 4 turns, and within 0.0 degrees of upright
-      words:   line 1 is on the rings from 100 to 112 mm, and takes 11.9 degrees
-
-      """
-    lines = "strip 0 100 2 7\nslots 360\nlamp-width"
-    expect run_picture("{lines} 8", words) == CommandResult { stdout: summary }
-    expect run_picture("{lines} 8.001", words).exit_code == 1
+    lines = "strip 0 100 2 7\nlamp-width"
+    expect run_steady("{lines} 8", words)
+      == success(
+        "360 slots of 7 lamps, in 7,580 bytes",
+        "at most 0 of 2000 mA, at 100% brightness",
+        words: ["line 1 is on the rings from 100 to 112 mm, and takes 11.9 degrees"],
+      )
+    expect run_steady("{lines} 8.001", words).exit_code == 1
   })
 }
 
 test "a dim ring's light is spread all the way around it" with scenarios {
   with_tool(() => {
     slots = each(1000, 512, 1024, 2048)
-    result =
-      run_picture("arm 0 100\nlamp-width 5\nslots {slots}\nbits 1", "color 202020\ncircle 0 0 200")
-    expect result == steady_run(
+    result = run_steady("arm 0 100\nslots {slots}\nbits 1", "color 202020\n{white_disk}")
+    expect result == success(
       "{slots.with_commas()} slots of 1 lamp, in {(20 + slots).with_commas()} bytes",
       "at most 60 of 2000 mA, at 100% brightness",
     )
 
     // Each slot is one byte. This gray has 473 32,768ths of white's light.
-    packed = (read_file_bytes("out") else panic("there's no table"))[20..]
-    lit = List.filled_by(slots, slot => slot).filter(slot => packed[slot] != 0)
+    saved = saved_slots(1, bits: 1)
+    lit = List.filled_by(slots, slot => slot).filter(slot => saved[slot] != [0])
     expect lit.size - slots * 473 / 32_768 is 0 | 1
-    for at, slot in lit {
-      next = lit.get(at + 1) else lit[0] + slots
-      expect (next - slot) * lit.size <= 4 * slots
-    }
+    expect_spread(lit, slots)
   })
 }
 
 test "throwing both outputs away leaves just the summary" with scenarios {
   with_tool(() => {
     expected =
-      steady_run("360 slots of 1 lamp, in 1,100 bytes", "at most 60 of 2000 mA, at 100% brightness")
-    expect run_picture("arm 0 100\nlamp-width 5\nslots 360", "circle 0 0 200") == expected
+      success("360 slots of 1 lamp, in 1,100 bytes", "at most 60 of 2000 mA, at 100% brightness")
+    expect run_steady("arm 0 100", white_disk) == expected
     expect run_command("rig picture timings --table /dev/null --preview /dev/null") == expected
   })
 }
