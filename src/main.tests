@@ -92,6 +92,8 @@ fn levels_used(lamps: Int) -> List<List<u8>> {
   })
 }
 
+// ---- Shapes ----
+
 test "a whole run" with scenarios {
   with_tool(() => {
     expect run_command(arguments) == success(
@@ -107,77 +109,59 @@ test "a whole run" with scenarios {
   })
 }
 
+// These two corners are on the one lamp's ring, and differ only in their last digits.
+const one_ring = "arm 0 126\nlamp-width 7"
+const first_corner = "49.63668060845986 115.81105274615953"
+const last_corner = "49.63668060845984 115.81105274615955"
+
+test "an outline that ends almost where it began gains no arc" with scenarios {
+  with_tool(() => {
+    expect run_steady(one_ring, "polygon {first_corner}  0 0  100 0  {last_corner}")
+      == success("360 slots of 1 lamp, in 1,100 bytes", "at most 0 of 2000 mA, at 100% brightness")
+  })
+}
+
+test "an outline that ends almost where it began loses no arc" with scenarios {
+  with_tool(() => {
+    picture = """
+      polygon {first_corner}  0 200  200 200  200 0  100 0  {last_corner}
+      color 000000
+      polygon 0 0  200 240  200 -50
+      """
+    expect run_steady(one_ring, picture)
+      == success("360 slots of 1 lamp, in 1,100 bytes", "at most 60 of 2000 mA, at 100% brightness")
+    for slot, levels in saved_slots(1) {
+      if slot != 23 and slot != 39 {
+        expect levels[0] == if 24 <= slot <= 38 { 255 } else { 0 }
+      }
+    }
+  })
+}
+
+test "a dim ring's light is spread all the way around it" with scenarios {
+  with_tool(() => {
+    slots = each(1000, 512, 1024, 2048)
+    result = run_steady("arm 0 100\nslots {slots}\nbits 1", "color 202020\n{white_disk}")
+    expect result == success(
+      "{slots.with_commas()} slots of 1 lamp, in {(20 + slots).with_commas()} bytes",
+      "at most 60 of 2000 mA, at 100% brightness",
+    )
+
+    // Each slot is one byte. This gray has 473 32,768ths of white's light.
+    saved = saved_slots(1, bits: 1)
+    lit = List.filled_by(slots, slot => slot).filter(slot => saved[slot] != [0])
+    expect lit.size - slots * 473 / 32_768 is 0 | 1
+    expect_spread(lit, slots)
+  })
+}
+
+// ---- The motor ----
+
 test "a motor that's never at an allowed speed" with scenarios {
   with_tool(() => {
     write_file("timings", "33333 100001 50000")
     expect run_command(arguments).stdout.lines()[2]
       == "motor:   lit in 0 of 3 turns, since no turn follows one at an allowed speed"
-  })
-}
-
-test "a mistake is reported with its file and line, and the old table is kept" with scenarios {
-  with_tool(() => {
-    write_file("out", "old")
-    write_file("picture", "\ncircle 1 2")
-    expect run_command(arguments)
-      == refusal(1, "picture:2: expected a radius, above 0 and up to 100000 mm, but the line ended")
-    write_file("rig", "arm 0 1")
-    expect run_command(arguments) == refusal(1, "rig: the setting 'slots' is missing")
-    expect read_file("out") == "old"
-  })
-}
-
-test "files that can't be read or written" with scenarios {
-  with_tool(() => {
-    expect run_command(arguments.replace("rig", "x")) == refusal(2, "x: no such file or folder")
-    expect run_command(arguments.replace("out", "x/out"))
-      == refusal(3, "x/out: no such file or folder")
-  })
-}
-
-test "an input is never overwritten" with scenarios {
-  with_tool(() => {
-    expect run_command(arguments.replace("out", "./rig"))
-      == refusal(2, "writing ./rig would overwrite rig")
-    expect read_file("rig") == small_rig
-  })
-}
-
-test "the preview never overwrites an input or the table" with scenarios {
-  with_tool(() => {
-    expect run_command(arguments.replace(" view", " timings"))
-      == refusal(2, "writing timings would overwrite timings")
-    expect_nothing_written()
-    expect run_command(arguments.replace(" view", " ./out"))
-      == refusal(2, "writing ./out would overwrite out")
-    expect read_file_bytes("out") is some(file) and file.starts_with("SPN1")
-  })
-}
-
-test "each frame needs a turn" with scenarios {
-  with_tool(() => {
-    expect run_command("{arguments} --frames 3").exit_code == 0
-    expect read_file_bytes("view") is some(file) and file.be32(16) == 16
-    expect run_command("{arguments} --frames 4")
-      == refusal(2, "--frames can't be more than the number of turns, which is 3")
-    expect run_command("{arguments} --frames 0").exit_code == 2
-  })
-}
-
-test "if the disk fails, each output is the old one or the whole new one" with scenarios {
-  with_tool(() => {
-    expect run_command(arguments).exit_code == 0
-    (table, view) = (read_file_bytes("out"), read_file_bytes("view"))
-    write_file("out", "old")
-    write_file("view", "old")
-
-    scenarios.set_disk_fault(:error_after(each(0..6)), optional: true, checks_next_run: false)
-    exit_code = run_command(arguments).exit_code
-    is_new = (read_file_bytes("out") == table, read_file_bytes("view") == view)
-    expect is_new.0 or read_file("out") == "old"
-    expect is_new.1 or read_file("view") == "old"
-    expect is_new.0 or not is_new.1
-    expect exit_code == 3 or (exit_code == 0 and is_new == (true, true))
   })
 }
 
@@ -225,20 +209,109 @@ test "the summary's tilt is that of the slots that really show" (jolts: Jolts) w
   })
 }
 
-test "a mistake on any line of any input is reported there, and nothing is written" with scenarios {
+test "each frame needs a turn" with scenarios {
   with_tool(() => {
-    name = each("rig", "picture", "timings")
-    lines = (read_file(name) else panic("it's an input")).lines().map(line => copy line.bytes)
-    at = each(0..lines.size + 1)
-
-    // The last is a comment with a degree sign, as an editor that doesn't use UTF-8 would save it.
-    mistake = each(copy "oops".bytes, copy `"open`.bytes, concat(["# 90", [u8(0xb0)]]))
-    before = lines[..at] + [copy "".bytes, copy "  # a comment".bytes]
-    write_file(name, (before + [mistake] + lines[at..]).join(each("\n", "\r\n").bytes))
-
-    expect_mistake_at("{name}:{at + 3}", run_command(arguments))
+    expect run_command("{arguments} --frames 3").exit_code == 0
+    expect read_file_bytes("view") is some(file) and file.be32(16) == 16
+    expect run_command("{arguments} --frames 4")
+      == refusal(2, "--frames can't be more than the number of turns, which is 3")
+    expect run_command("{arguments} --frames 0").exit_code == 2
   })
 }
+
+// ---- Dead lamps ----
+
+// Each of these lamps draws 1 mA when it's dark.
+fn with_supply(lamps: Str, limit: Int) -> Text { "{lamps}\nidle-current 1\ncurrent-limit {limit}" }
+
+test "a dead lamp is dark, and draws only its idle current" with scenarios {
+  with_tool(() => {
+    expect run_steady(with_supply("arm 0 25 50 100\ndead 2", 80), white_disk) == success(
+      "360 slots of 3 lamps (1 dead), in 3,260 bytes",
+      "at most 78.059 of 80 mA, at 100% brightness",
+    )
+    expect levels_used(3) == [[63, 64], [0], [255]]
+  })
+}
+
+test "when the outermost lamp dies, the next runs at full" with scenarios {
+  with_tool(() => {
+    expect run_steady(with_supply("arm 0 25 50 100\ndead 3", 500), white_disk) == success(
+      "360 slots of 3 lamps (1 dead), in 3,260 bytes",
+      "at most 93.118 of 500 mA, at 100% brightness",
+    )
+    expect levels_used(3) == [[127, 128], [255], [0]]
+  })
+}
+
+test "dead lamps that are named early and twice, on a strip through the hub" with scenarios {
+  with_tool(() => {
+    lamps = "dead 3 1\nstrip 0 85 -50 4\ndead 3  # again"
+    expect run_steady(with_supply(lamps, 500), "color ff0000\n{white_disk}") == success(
+      "360 slots of 4 lamps (2 dead), in 4,340 bytes",
+      "at most 34.824 of 500 mA, at 100% brightness",
+    )
+    expect levels_used(4) == [[0], [0, 137, 138], [0], [0, 255]]
+  })
+}
+
+test "the last working lamp is dimmed to what the dead ones leave of the limit" with scenarios {
+  with_tool(() => {
+    expect run_steady(with_supply("arm 0 25 50 100\ndead 1 2", 33), white_disk) == success(
+      "360 slots of 3 lamps (2 dead), in 3,260 bytes",
+      "at most 32.883 of 33 mA, at 49% brightness",
+    )
+  })
+}
+
+fn dead_in_strip(pitch: Str) -> Text { "strip 0 50 {pitch} 40\ndead 15" }
+
+test "the lamps beside a dead one take over its band, when they only just meet" with scenarios {
+  with_tool(() => {
+    rig_lines = "{dead_in_strip("2.5")}\narm 0 200"
+    expect run_steady(rig_lines, "circle 0 0 83\ncolor 000000\ncircle 0 0 81") == success(
+      "360 slots of 41 lamps (1 dead), in 44,300 bytes",
+      "at most 18.824 of 2000 mA, at 100% brightness",
+    )
+    expect levels_used(41)[13] == [79, 80]
+  })
+}
+
+test "the lamps beside a dead one take what they can reach, when they don't meet" with scenarios {
+  with_tool(() => {
+    rig_lines = "{dead_in_strip("3.5")}\narm 0 200"
+    expect run_steady(rig_lines, "circle 0 0 104\ncolor 000000\ncircle 0 0 97") == success(
+      "360 slots of 41 lamps (1 dead), in 44,300 bytes",
+      "at most 26.118 of 2000 mA, at 100% brightness",
+    )
+    expect levels_used(41)[15] == [110, 111]
+  })
+}
+
+test "a white disk has no gray ring beside a dead lamp" with scenarios {
+  with_tool(() => {
+    // Their bands are 81.25 to 85 and 85 to 88.75 mm. The outermost lamp's, 146.25 to 148.85 mm, is
+    // at 255.
+    rig_lines = "{dead_in_strip("2.5")}\ncurrent-limit 2400"
+    expect run_steady(rig_lines, white_disk).stdout.contains("at 100% brightness")
+    expect levels_used(40)[13..16] == [[207, 208], [0], [216, 217]]
+  })
+}
+
+test "a mistake in a 'dead' line is reported there, and nothing is written" with scenarios {
+  with_tool(() => {
+    (lamps, line) = each(
+      ("arm 0 25 50\ndead 3\ndead 4\narm 180 100", 3),
+      ("arm 0 25 50 100\ndead 0", 2),
+      ("arm 0 25 50 100\ndead 1 3\ndead 2\ndead 1", 3),
+      ("arm 0 25 50 100\ndead", 2),
+    )
+
+    expect_mistake_at("rig:{line}", run_steady(with_supply(lamps, 500), white_disk))
+  })
+}
+
+// ---- Bent words ----
 
 const nine_lamps = "strip 0 70 7 9"
 
@@ -336,75 +409,6 @@ test "half a tenth of a degree of room rounds up" with scenarios {
   })
 }
 
-test "words that can't be set are a mistake on their line, and nothing is written" with scenarios {
-  with_tool(() => {
-    (words, line) = each(
-      ("circle 0 0 75\nover 4 0 360 87.5 126 \"HI\"\n", 2),
-      ("under 4 180 170 77 119 \"Q,\"\nunder 4 0 170 77 119 \"jog\"\n", 2),
-      ("over 4 0 80 84 126 \"HELLO WORLD\"\n", 1),
-      ("over 4 0 180 84 126 \"A\"\n\nunder 4 180 180 84 126 \"\"\n", 3),
-    )
-
-    expect_mistake_at("picture:{line}", run_steady(nine_lamps, words))
-  })
-}
-
-// Each of these lamps draws 1 mA when it's dark.
-fn with_supply(lamps: Str, limit: Int) -> Text { "{lamps}\nidle-current 1\ncurrent-limit {limit}" }
-
-test "a dead lamp is dark, and draws only its idle current" with scenarios {
-  with_tool(() => {
-    expect run_steady(with_supply("arm 0 25 50 100\ndead 2", 80), white_disk) == success(
-      "360 slots of 3 lamps (1 dead), in 3,260 bytes",
-      "at most 78.059 of 80 mA, at 100% brightness",
-    )
-    expect levels_used(3) == [[63, 64], [0], [255]]
-  })
-}
-
-test "when the outermost lamp dies, the next runs at full" with scenarios {
-  with_tool(() => {
-    expect run_steady(with_supply("arm 0 25 50 100\ndead 3", 500), white_disk) == success(
-      "360 slots of 3 lamps (1 dead), in 3,260 bytes",
-      "at most 93.118 of 500 mA, at 100% brightness",
-    )
-    expect levels_used(3) == [[127, 128], [255], [0]]
-  })
-}
-
-test "dead lamps that are named early and twice, on a strip through the hub" with scenarios {
-  with_tool(() => {
-    lamps = "dead 3 1\nstrip 0 85 -50 4\ndead 3  # again"
-    expect run_steady(with_supply(lamps, 500), "color ff0000\n{white_disk}") == success(
-      "360 slots of 4 lamps (2 dead), in 4,340 bytes",
-      "at most 34.824 of 500 mA, at 100% brightness",
-    )
-    expect levels_used(4) == [[0], [0, 137, 138], [0], [0, 255]]
-  })
-}
-
-test "the last working lamp is dimmed to what the dead ones leave of the limit" with scenarios {
-  with_tool(() => {
-    expect run_steady(with_supply("arm 0 25 50 100\ndead 1 2", 33), white_disk) == success(
-      "360 slots of 3 lamps (2 dead), in 3,260 bytes",
-      "at most 32.883 of 33 mA, at 49% brightness",
-    )
-  })
-}
-
-test "a mistake in a 'dead' line is reported there, and nothing is written" with scenarios {
-  with_tool(() => {
-    (lamps, line) = each(
-      ("arm 0 25 50\ndead 3\ndead 4\narm 180 100", 3),
-      ("arm 0 25 50 100\ndead 0", 2),
-      ("arm 0 25 50 100\ndead 1 3\ndead 2\ndead 1", 3),
-      ("arm 0 25 50 100\ndead", 2),
-    )
-
-    expect_mistake_at("rig:{line}", run_steady(with_supply(lamps, 500), white_disk))
-  })
-}
-
 test "bent words are set on the rings that still have a working lamp" with scenarios {
   with_tool(() => {
     // The third lamp is at 84 mm. Without it that's a tie between 77 and 91, which goes outward.
@@ -419,84 +423,6 @@ test "bent words are set on the rings that still have a working lamp" with scena
 
     with_twin = run_steady("{nine_lamps}\narm 180 84\ndead 3", words)
     expect with_twin.stdout.contains("on the rings from 84 to 126 mm")
-  })
-}
-
-// These two corners are on the one lamp's ring, and differ only in their last digits.
-const one_ring = "arm 0 126\nlamp-width 7"
-const first_corner = "49.63668060845986 115.81105274615953"
-const last_corner = "49.63668060845984 115.81105274615955"
-
-test "an outline that ends almost where it began gains no arc" with scenarios {
-  with_tool(() => {
-    expect run_steady(one_ring, "polygon {first_corner}  0 0  100 0  {last_corner}")
-      == success("360 slots of 1 lamp, in 1,100 bytes", "at most 0 of 2000 mA, at 100% brightness")
-  })
-}
-
-test "an outline that ends almost where it began loses no arc" with scenarios {
-  with_tool(() => {
-    picture = """
-      polygon {first_corner}  0 200  200 200  200 0  100 0  {last_corner}
-      color 000000
-      polygon 0 0  200 240  200 -50
-      """
-    expect run_steady(one_ring, picture)
-      == success("360 slots of 1 lamp, in 1,100 bytes", "at most 60 of 2000 mA, at 100% brightness")
-    for slot, levels in saved_slots(1) {
-      if slot != 23 and slot != 39 {
-        expect levels[0] == if 24 <= slot <= 38 { 255 } else { 0 }
-      }
-    }
-  })
-}
-
-fn dead_in_strip(pitch: Str) -> Text { "strip 0 50 {pitch} 40\ndead 15" }
-
-test "the lamps beside a dead one take over its band, when they only just meet" with scenarios {
-  with_tool(() => {
-    rig_lines = "{dead_in_strip("2.5")}\narm 0 200"
-    expect run_steady(rig_lines, "circle 0 0 83\ncolor 000000\ncircle 0 0 81") == success(
-      "360 slots of 41 lamps (1 dead), in 44,300 bytes",
-      "at most 18.824 of 2000 mA, at 100% brightness",
-    )
-    expect levels_used(41)[13] == [79, 80]
-  })
-}
-
-test "the lamps beside a dead one take what they can reach, when they don't meet" with scenarios {
-  with_tool(() => {
-    rig_lines = "{dead_in_strip("3.5")}\narm 0 200"
-    expect run_steady(rig_lines, "circle 0 0 104\ncolor 000000\ncircle 0 0 97") == success(
-      "360 slots of 41 lamps (1 dead), in 44,300 bytes",
-      "at most 26.118 of 2000 mA, at 100% brightness",
-    )
-    expect levels_used(41)[15] == [110, 111]
-  })
-}
-
-test "a white disk has no gray ring beside a dead lamp" with scenarios {
-  with_tool(() => {
-    // Their bands are 81.25 to 85 and 85 to 88.75 mm. The outermost lamp's, 146.25 to 148.85 mm, is
-    // at 255.
-    rig_lines = "{dead_in_strip("2.5")}\ncurrent-limit 2400"
-    expect run_steady(rig_lines, white_disk).stdout.contains("at 100% brightness")
-    expect levels_used(40)[13..16] == [[207, 208], [0], [216, 217]]
-  })
-}
-
-test "bent words are refused if their rows would run together" with scenarios {
-  with_tool(() => {
-    words = """
-      over 3 180 160 70 112 "BEES"
-      over 3 0 160 70 91 "BEES"
-      """
-    result = run_steady("strip 0 49 7 12\nstrip 180 49.1 7 12\nlamp-width 7", words)
-    expect result == refusal(
-      1,
-      "picture:2: the rings at 70 and 70.1 mm are too close for two rows, which need a quarter of lamp-width between them: move the inner and outer radii further apart, or space the lamps further apart",
-    )
-    expect_nothing_written()
   })
 }
 
@@ -518,20 +444,89 @@ test "rows may be exactly a quarter of a lamp's width apart" with scenarios {
   })
 }
 
-test "a dim ring's light is spread all the way around it" with scenarios {
+test "bent words are refused if their rows would run together" with scenarios {
   with_tool(() => {
-    slots = each(1000, 512, 1024, 2048)
-    result = run_steady("arm 0 100\nslots {slots}\nbits 1", "color 202020\n{white_disk}")
-    expect result == success(
-      "{slots.with_commas()} slots of 1 lamp, in {(20 + slots).with_commas()} bytes",
-      "at most 60 of 2000 mA, at 100% brightness",
+    words = """
+      over 3 180 160 70 112 "BEES"
+      over 3 0 160 70 91 "BEES"
+      """
+    result = run_steady("strip 0 49 7 12\nstrip 180 49.1 7 12\nlamp-width 7", words)
+    expect result == refusal(
+      1,
+      "picture:2: the rings at 70 and 70.1 mm are too close for two rows, which need a quarter of lamp-width between them: move the inner and outer radii further apart, or space the lamps further apart",
+    )
+    expect_nothing_written()
+  })
+}
+
+test "words that can't be set are a mistake on their line, and nothing is written" with scenarios {
+  with_tool(() => {
+    (words, line) = each(
+      ("circle 0 0 75\nover 4 0 360 87.5 126 \"HI\"\n", 2),
+      ("under 4 180 170 77 119 \"Q,\"\nunder 4 0 170 77 119 \"jog\"\n", 2),
+      ("over 4 0 80 84 126 \"HELLO WORLD\"\n", 1),
+      ("over 4 0 180 84 126 \"A\"\n\nunder 4 180 180 84 126 \"\"\n", 3),
     )
 
-    // Each slot is one byte. This gray has 473 32,768ths of white's light.
-    saved = saved_slots(1, bits: 1)
-    lit = List.filled_by(slots, slot => slot).filter(slot => saved[slot] != [0])
-    expect lit.size - slots * 473 / 32_768 is 0 | 1
-    expect_spread(lit, slots)
+    expect_mistake_at("picture:{line}", run_steady(nine_lamps, words))
+  })
+}
+
+// ---- Mistakes in the inputs ----
+
+test "a mistake is reported with its file and line, and the old table is kept" with scenarios {
+  with_tool(() => {
+    write_file("out", "old")
+    write_file("picture", "\ncircle 1 2")
+    expect run_command(arguments)
+      == refusal(1, "picture:2: expected a radius, above 0 and up to 100000 mm, but the line ended")
+    write_file("rig", "arm 0 1")
+    expect run_command(arguments) == refusal(1, "rig: the setting 'slots' is missing")
+    expect read_file("out") == "old"
+  })
+}
+
+test "a mistake on any line of any input is reported there, and nothing is written" with scenarios {
+  with_tool(() => {
+    name = each("rig", "picture", "timings")
+    lines = (read_file(name) else panic("it's an input")).lines().map(line => copy line.bytes)
+    at = each(0..lines.size + 1)
+
+    // The last is a comment with a degree sign, as an editor that doesn't use UTF-8 would save it.
+    mistake = each(copy "oops".bytes, copy `"open`.bytes, concat(["# 90", [u8(0xb0)]]))
+    before = lines[..at] + [copy "".bytes, copy "  # a comment".bytes]
+    write_file(name, (before + [mistake] + lines[at..]).join(each("\n", "\r\n").bytes))
+
+    expect_mistake_at("{name}:{at + 3}", run_command(arguments))
+  })
+}
+
+// ---- Files ----
+
+test "files that can't be read or written" with scenarios {
+  with_tool(() => {
+    expect run_command(arguments.replace("rig", "x")) == refusal(2, "x: no such file or folder")
+    expect run_command(arguments.replace("out", "x/out"))
+      == refusal(3, "x/out: no such file or folder")
+  })
+}
+
+test "an input is never overwritten" with scenarios {
+  with_tool(() => {
+    expect run_command(arguments.replace("out", "./rig"))
+      == refusal(2, "writing ./rig would overwrite rig")
+    expect read_file("rig") == small_rig
+  })
+}
+
+test "the preview never overwrites an input or the table" with scenarios {
+  with_tool(() => {
+    expect run_command(arguments.replace(" view", " timings"))
+      == refusal(2, "writing timings would overwrite timings")
+    expect_nothing_written()
+    expect run_command(arguments.replace(" view", " ./out"))
+      == refusal(2, "writing ./out would overwrite out")
+    expect read_file_bytes("out") is some(file) and file.starts_with("SPN1")
   })
 }
 
@@ -541,5 +536,22 @@ test "throwing both outputs away leaves just the summary" with scenarios {
       success("360 slots of 1 lamp, in 1,100 bytes", "at most 60 of 2000 mA, at 100% brightness")
     expect run_steady("arm 0 100", white_disk) == expected
     expect run_command("rig picture timings --table /dev/null --preview /dev/null") == expected
+  })
+}
+
+test "if the disk fails, each output is the old one or the whole new one" with scenarios {
+  with_tool(() => {
+    expect run_command(arguments).exit_code == 0
+    (table, view) = (read_file_bytes("out"), read_file_bytes("view"))
+    write_file("out", "old")
+    write_file("view", "old")
+
+    scenarios.set_disk_fault(:error_after(each(0..6)), optional: true, checks_next_run: false)
+    exit_code = run_command(arguments).exit_code
+    is_new = (read_file_bytes("out") == table, read_file_bytes("view") == view)
+    expect is_new.0 or read_file("out") == "old"
+    expect is_new.1 or read_file("view") == "old"
+    expect is_new.0 or not is_new.1
+    expect exit_code == 3 or (exit_code == 0 and is_new == (true, true))
   })
 }
