@@ -41,12 +41,13 @@ const usual_settings = """
   """
 
 const white_disk = "circle 0 0 200"
+const steady_timings = "50000 50000 50000 50000\n"
 
-// Runs with four steady turns, on a rig of these lines and the usual settings that they leave out.
-fn run_steady(rig_lines: Str, picture: Str) -> CommandResult {
+// Runs on a rig of these lines and the usual settings that they leave out.
+fn run_on(rig_lines: Str, picture: Str, timings: Str = steady_timings) -> CommandResult {
   write_file("rig", rig_text(rig_lines, usual_settings))
   write_file("picture", picture)
-  write_file("timings", "50000 50000 50000 50000\n")
+  write_file("timings", timings)
   run_command(arguments)
 }
 
@@ -109,6 +110,38 @@ test "a whole run" with scenarios {
   })
 }
 
+test "a line and straight text are each painted in their own color" with scenarios {
+  with_tool(() => {
+    picture = """
+      color ff0000
+      line 10 0 0 0 -40
+      color 00ffff
+      text 10 15 0 60 "|"
+      """
+    expect run_on("arm 0 20\nslots 12", picture)
+      == success("12 slots of 1 lamp, in 56 bytes", "at most 40 of 2000 mA, at 100% brightness")
+    slots = saved_slots(1)
+    expect slots[1..5].all(levels => levels == [0, 255, 255])
+    expect slots[5..7].all(levels => levels is [123 | 124, 0, 0])
+    expect (slots[..1] + slots[7..]).all(levels => levels == [0, 0, 0])
+  })
+}
+
+test "a star that crosses itself is filled in the middle" with scenarios {
+  with_tool(() => {
+    star = "polygon 0 70  41 -57  -67 22  67 22  -41 -57"
+    timings = "70000 40000 40000\n44000 44000 44000\n"
+    expect run_on("arm 90 10\nbits 3\nturns counterclockwise", star, timings) == success(
+      "360 slots of 1 lamp, in 740 bytes",
+      "at most 60 of 2000 mA, at 100% brightness",
+      motor: "lit in 4 of 6 turns, and within 36.0 degrees of upright",
+    )
+
+    // All three levels are 7, which sets nine bits.
+    expect saved_slots(1, bits: 3) == List.filled(360, [0xff, 0x01])
+  })
+}
+
 // These two corners are on the one lamp's ring, and differ only in their last digits.
 const one_ring = "arm 0 126\nlamp-width 7"
 const first_corner = "49.63668060845986 115.81105274615953"
@@ -116,7 +149,7 @@ const last_corner = "49.63668060845984 115.81105274615955"
 
 test "an outline that ends almost where it began gains no arc" with scenarios {
   with_tool(() => {
-    expect run_steady(one_ring, "polygon {first_corner}  0 0  100 0  {last_corner}")
+    expect run_on(one_ring, "polygon {first_corner}  0 0  100 0  {last_corner}")
       == success("360 slots of 1 lamp, in 1,100 bytes", "at most 0 of 2000 mA, at 100% brightness")
   })
 }
@@ -128,7 +161,7 @@ test "an outline that ends almost where it began loses no arc" with scenarios {
       color 000000
       polygon 0 0  200 240  200 -50
       """
-    expect run_steady(one_ring, picture)
+    expect run_on(one_ring, picture)
       == success("360 slots of 1 lamp, in 1,100 bytes", "at most 60 of 2000 mA, at 100% brightness")
     for slot, levels in saved_slots(1) {
       if slot != 23 and slot != 39 {
@@ -141,7 +174,7 @@ test "an outline that ends almost where it began loses no arc" with scenarios {
 test "a dim ring's light is spread all the way around it" with scenarios {
   with_tool(() => {
     slots = each(1000, 512, 1024, 2048)
-    result = run_steady("arm 0 100\nslots {slots}\nbits 1", "color 202020\n{white_disk}")
+    result = run_on("arm 0 100\nslots {slots}\nbits 1", "color 202020\n{white_disk}")
     expect result == success(
       "{slots.with_commas()} slots of 1 lamp, in {(20 + slots).with_commas()} bytes",
       "at most 60 of 2000 mA, at 100% brightness",
@@ -162,6 +195,16 @@ test "a motor that's never at an allowed speed" with scenarios {
     write_file("timings", "33333 100001 50000")
     expect run_command(arguments).stdout.lines()[2]
       == "motor:   lit in 0 of 3 turns, since no turn follows one at an allowed speed"
+  })
+}
+
+test "turns that are just outside the allowed speeds light nothing" with scenarios {
+  with_tool(() => {
+    expect run_on("arm 0 100", white_disk, "33333 66667 50000\n") == success(
+      "360 slots of 1 lamp, in 1,100 bytes",
+      "at most 60 of 2000 mA, at 100% brightness",
+      motor: "lit in 0 of 3 turns, since no turn follows one at an allowed speed",
+    )
   })
 }
 
@@ -211,11 +254,12 @@ test "the summary's tilt is that of the slots that really show" (jolts: Jolts) w
 
 test "each frame needs a turn" with scenarios {
   with_tool(() => {
-    expect run_command("{arguments} --frames 3").exit_code == 0
-    expect read_file_bytes("view") is some(file) and file.be32(16) == 16
     expect run_command("{arguments} --frames 4")
       == refusal(2, "--frames can't be more than the number of turns, which is 3")
     expect run_command("{arguments} --frames 0").exit_code == 2
+    expect_nothing_written()
+    expect run_command("{arguments} --frames 3").exit_code == 0
+    expect read_file_bytes("view") is some(file) and file.be32(16) == 16
   })
 }
 
@@ -226,7 +270,7 @@ fn with_supply(lamps: Str, limit: Int) -> Text { "{lamps}\nidle-current 1\ncurre
 
 test "a dead lamp is dark, and draws only its idle current" with scenarios {
   with_tool(() => {
-    expect run_steady(with_supply("arm 0 25 50 100\ndead 2", 80), white_disk) == success(
+    expect run_on(with_supply("arm 0 25 50 100\ndead 2", 80), white_disk) == success(
       "360 slots of 3 lamps (1 dead), in 3,260 bytes",
       "at most 78.059 of 80 mA, at 100% brightness",
     )
@@ -236,7 +280,7 @@ test "a dead lamp is dark, and draws only its idle current" with scenarios {
 
 test "when the outermost lamp dies, the next runs at full" with scenarios {
   with_tool(() => {
-    expect run_steady(with_supply("arm 0 25 50 100\ndead 3", 500), white_disk) == success(
+    expect run_on(with_supply("arm 0 25 50 100\ndead 3", 500), white_disk) == success(
       "360 slots of 3 lamps (1 dead), in 3,260 bytes",
       "at most 93.118 of 500 mA, at 100% brightness",
     )
@@ -247,7 +291,7 @@ test "when the outermost lamp dies, the next runs at full" with scenarios {
 test "dead lamps that are named early and twice, on a strip through the hub" with scenarios {
   with_tool(() => {
     lamps = "dead 3 1\nstrip 0 85 -50 4\ndead 3  # again"
-    expect run_steady(with_supply(lamps, 500), "color ff0000\n{white_disk}") == success(
+    expect run_on(with_supply(lamps, 500), "color ff0000\n{white_disk}") == success(
       "360 slots of 4 lamps (2 dead), in 4,340 bytes",
       "at most 34.824 of 500 mA, at 100% brightness",
     )
@@ -257,7 +301,7 @@ test "dead lamps that are named early and twice, on a strip through the hub" wit
 
 test "the last working lamp is dimmed to what the dead ones leave of the limit" with scenarios {
   with_tool(() => {
-    expect run_steady(with_supply("arm 0 25 50 100\ndead 1 2", 33), white_disk) == success(
+    expect run_on(with_supply("arm 0 25 50 100\ndead 1 2", 33), white_disk) == success(
       "360 slots of 3 lamps (2 dead), in 3,260 bytes",
       "at most 32.883 of 33 mA, at 49% brightness",
     )
@@ -269,7 +313,7 @@ fn dead_in_strip(pitch: Str) -> Text { "strip 0 50 {pitch} 40\ndead 15" }
 test "the lamps beside a dead one take over its band, when they only just meet" with scenarios {
   with_tool(() => {
     rig_lines = "{dead_in_strip("2.5")}\narm 0 200"
-    expect run_steady(rig_lines, "circle 0 0 83\ncolor 000000\ncircle 0 0 81") == success(
+    expect run_on(rig_lines, "circle 0 0 83\ncolor 000000\ncircle 0 0 81") == success(
       "360 slots of 41 lamps (1 dead), in 44,300 bytes",
       "at most 18.824 of 2000 mA, at 100% brightness",
     )
@@ -280,11 +324,21 @@ test "the lamps beside a dead one take over its band, when they only just meet" 
 test "the lamps beside a dead one take what they can reach, when they don't meet" with scenarios {
   with_tool(() => {
     rig_lines = "{dead_in_strip("3.5")}\narm 0 200"
-    expect run_steady(rig_lines, "circle 0 0 104\ncolor 000000\ncircle 0 0 97") == success(
+    expect run_on(rig_lines, "circle 0 0 104\ncolor 000000\ncircle 0 0 97") == success(
       "360 slots of 41 lamps (1 dead), in 44,300 bytes",
       "at most 26.118 of 2000 mA, at 100% brightness",
     )
     expect levels_used(41)[15] == [110, 111]
+  })
+}
+
+test "a strip's outermost band sets the scale for those beside a dead lamp" with scenarios {
+  with_tool(() => {
+    expect run_on(dead_in_strip("2.5"), "circle 0 0 83\ncolor 000000\ncircle 0 0 81") == success(
+      "360 slots of 40 lamps (1 dead), in 43,220 bytes",
+      "at most 48.942 of 2000 mA, at 100% brightness",
+    )
+    expect levels_used(40)[13] == [207, 208]
   })
 }
 
@@ -293,7 +347,7 @@ test "a white disk has no gray ring beside a dead lamp" with scenarios {
     // Their bands are 81.25 to 85 and 85 to 88.75 mm. The outermost lamp's, 146.25 to 148.85 mm, is
     // at 255.
     rig_lines = "{dead_in_strip("2.5")}\ncurrent-limit 2400"
-    expect run_steady(rig_lines, white_disk).stdout.contains("at 100% brightness")
+    expect run_on(rig_lines, white_disk).stdout.contains("at 100% brightness")
     expect levels_used(40)[13..16] == [[207, 208], [0], [216, 217]]
   })
 }
@@ -307,7 +361,13 @@ test "a mistake in a 'dead' line is reported there, and nothing is written" with
       ("arm 0 25 50 100\ndead", 2),
     )
 
-    expect_mistake_at("rig:{line}", run_steady(with_supply(lamps, 500), white_disk))
+    expect_mistake_at("rig:{line}", run_on(with_supply(lamps, 500), white_disk))
+  })
+}
+
+test "a rig is refused if its dead lamps' idle current puts it over the limit" with scenarios {
+  with_tool(() => {
+    expect_mistake_at("rig:3", run_on("arm 0 25 50 100\ndead 2\nidle-current 700", white_disk))
   })
 }
 
@@ -321,7 +381,7 @@ test "words over and under the hub" with scenarios {
       over 4 0 360 84 126 "L"
       under 4 180 360 84 126 "L"
       """
-    expect run_steady(nine_lamps, words)
+    expect run_on(nine_lamps, words)
       == success(
         "360 slots of 9 lamps, in 9,740 bytes",
         "at most 350.118 of 2000 mA, at 100% brightness",
@@ -358,7 +418,7 @@ test "narrowed words on opposite arms, turning the other way" with scenarios {
       color 00ffff
       under 8 180 90.5 0 120 "JO"
       """
-    expect run_steady(hardware, words)
+    expect run_on(hardware, words)
       == success(
         "360 slots of 24 lamps, in 25,940 bytes",
         "at most 149.961 of 150 mA, at 52% brightness",
@@ -376,7 +436,7 @@ test "words with tails, on the rings of two arms and across the starting angle" 
     words = """
       over 3 350 180 67.5 112.5 "Egg"
       """
-    expect run_steady(hardware, words)
+    expect run_on(hardware, words)
       == success(
         "720 slots of 16 lamps, in 34,580 bytes",
         "at most 228.236 of 2000 mA, at 100% brightness",
@@ -392,7 +452,7 @@ test "hidden words are still in the summary" with scenarios {
       color 000000
       circle 0 0 200
       """
-    expect run_steady(nine_lamps, words)
+    expect run_on(nine_lamps, words)
       == success(
         "360 slots of 9 lamps, in 9,740 bytes",
         "at most 0 of 2000 mA, at 100% brightness",
@@ -405,7 +465,7 @@ test "half a tenth of a degree of room rounds up" with scenarios {
   with_tool(() => {
     (room, shown) =
       each(("20.049", "20.0"), ("20.05", "20.1"), ("20.25", "20.3"), ("19.95", "20.0"))
-    expect run_steady(nine_lamps, "over 4 0 {room} 84 126 L").stdout.ends_with(" {shown} degrees\n")
+    expect run_on(nine_lamps, "over 4 0 {room} 84 126 L").stdout.ends_with(" {shown} degrees\n")
   })
 }
 
@@ -413,16 +473,28 @@ test "bent words are set on the rings that still have a working lamp" with scena
   with_tool(() => {
     // The third lamp is at 84 mm. Without it that's a tie between 77 and 91, which goes outward.
     words = "over 4 0 360 84 126 L"
-    refused = run_steady("{nine_lamps}\ndead 3", words)
+    refused = run_on("{nine_lamps}\ndead 3", words)
     expect refused.exit_code == 1 and refused.stderr.contains("only 6 from 91 to 126 mm")
 
-    moved = run_steady("{nine_lamps}\ndead 3", words.replace("84", "83"))
+    moved = run_on("{nine_lamps}\ndead 3", words.replace("84", "83"))
     expect moved.stdout.contains("on the rings from 77 to 126 mm")
     expect levels_used(9).map(levels => levels.size > 1)
       == [false, true, false, true, true, true, true, true, true]
 
-    with_twin = run_steady("{nine_lamps}\narm 180 84\ndead 3", words)
+    with_twin = run_on("{nine_lamps}\narm 180 84\ndead 3", words)
     expect with_twin.stdout.contains("on the rings from 84 to 126 mm")
+  })
+}
+
+test "words that a dead lamp has moved take the angle of their new height" with scenarios {
+  with_tool(() => {
+    words = "over 4 0 360 83 126 \"L\"\ncolor 000000\ncircle 0 0 200"
+    expect run_on("{nine_lamps}\ndead 3", words)
+      == success(
+        "360 slots of 9 lamps (1 dead), in 9,740 bytes",
+        "at most 0 of 2000 mA, at 100% brightness",
+        words: ["line 1 is on the rings from 77 to 126 mm, and takes 29.9 degrees"],
+      )
   })
 }
 
@@ -434,13 +506,13 @@ test "rows may be exactly a quarter of a lamp's width apart" with scenarios {
       circle 0 0 200
       """
     lines = "strip 0 100 2 7\nlamp-width"
-    expect run_steady("{lines} 8", words)
+    expect run_on("{lines} 8", words)
       == success(
         "360 slots of 7 lamps, in 7,580 bytes",
         "at most 0 of 2000 mA, at 100% brightness",
         words: ["line 1 is on the rings from 100 to 112 mm, and takes 11.9 degrees"],
       )
-    expect run_steady("{lines} 8.001", words).exit_code == 1
+    expect run_on("{lines} 8.001", words).exit_code == 1
   })
 }
 
@@ -450,7 +522,7 @@ test "bent words are refused if their rows would run together" with scenarios {
       over 3 180 160 70 112 "BEES"
       over 3 0 160 70 91 "BEES"
       """
-    result = run_steady("strip 0 49 7 12\nstrip 180 49.1 7 12\nlamp-width 7", words)
+    result = run_on("strip 0 49 7 12\nstrip 180 49.1 7 12\nlamp-width 7", words)
     expect result == refusal(
       1,
       "picture:2: the rings at 70 and 70.1 mm are too close for two rows, which need a quarter of lamp-width between them: move the inner and outer radii further apart, or space the lamps further apart",
@@ -468,7 +540,7 @@ test "words that can't be set are a mistake on their line, and nothing is writte
       ("over 4 0 180 84 126 \"A\"\n\nunder 4 180 180 84 126 \"\"\n", 3),
     )
 
-    expect_mistake_at("picture:{line}", run_steady(nine_lamps, words))
+    expect_mistake_at("picture:{line}", run_on(nine_lamps, words))
   })
 }
 
@@ -523,6 +595,9 @@ test "the preview never overwrites an input or the table" with scenarios {
   with_tool(() => {
     expect run_command(arguments.replace(" view", " timings"))
       == refusal(2, "writing timings would overwrite timings")
+    expect run_command(arguments.replace(" view", " ./picture"))
+      == refusal(2, "writing ./picture would overwrite picture")
+    expect read_file("picture") == small_picture
     expect_nothing_written()
     expect run_command(arguments.replace(" view", " ./out"))
       == refusal(2, "writing ./out would overwrite out")
@@ -534,7 +609,7 @@ test "throwing both outputs away leaves just the summary" with scenarios {
   with_tool(() => {
     expected =
       success("360 slots of 1 lamp, in 1,100 bytes", "at most 60 of 2000 mA, at 100% brightness")
-    expect run_steady("arm 0 100", white_disk) == expected
+    expect run_on("arm 0 100", white_disk) == expected
     expect run_command("rig picture timings --table /dev/null --preview /dev/null") == expected
   })
 }
