@@ -2,7 +2,8 @@
 # Checks the demos' tables and previews.
 from pathlib import Path
 from textwrap import indent
-from outputs import read_preview, read_table, run
+from outputs import read_preview, read_table
+from program import run
 
 demo = Path(__file__).resolve().parent.parent / "demo"
 rig, picture, timings = (

@@ -2,7 +2,8 @@
 # Runs the most slots and the most lamps that a table can hold, a long picture and timings file,
 # and the longest bent words.
 import random
-from outputs import read_preview, read_table, run
+from outputs import read_preview, read_table
+from program import run
 
 random.seed(1)
 

@@ -1,23 +1,5 @@
-# Runs the built program and reads what it writes, using only the formats' descriptions.
-import os, random, struct, subprocess, zlib
-
-
-def run(rig, picture, timings, *options):
-    for name, text in [("rig", rig), ("picture", picture), ("timings", timings)]:
-        with open(name, "w") as file:
-            file.write(text)
-    command = [os.environ["PROGRAM"], "rig", "picture", "timings"]
-    command += ["--table", "out.slots", "--preview", "out.png", *options]
-    return subprocess.run(command, check=True, capture_output=True, text=True).stdout
-
-
-def draw_dead(count):
-    """Returns the positions of some of the lamps, counting from 0, and never all of them."""
-    return random.sample(range(count), random.randint(1, count - 1))
-
-
-def dead_lines(dead):
-    return [f"dead {at + 1}" for at in dead]
+# Reads the table and the preview that `program.run` wrote, using only the formats' descriptions.
+import struct, zlib
 
 
 def read_table():

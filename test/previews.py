@@ -2,7 +2,9 @@
 # Checks the previews of drawn rigs against what their lamps would show, playing the written table
 # at a steady speed. Each lamp spreads its light evenly over all that its width sweeps.
 import math, random
-from outputs import dead_lines, draw_dead, read_preview, read_table, run
+from dead_lamps import dead_lines, draw_dead
+from outputs import read_preview, read_table
+from program import run
 
 random.seed(1)
 size = 301

@@ -2,16 +2,13 @@
 # Tries standard output when it fails, and when an output is sent there.
 import os, subprocess
 from pathlib import Path
-from outputs import run
+from program import command, run, tiny_inputs
 
-rig = "slots 4\nspeed 1 9\nlamp-width 1\nchannel-current 1\ncurrent-limit 9\narm 0 1"
-summary = run(rig, "circle 0 0 5", "9000000 9000000").encode()
+summary = run(**tiny_inputs).encode()
 
 
 def run_to(stdout, table="table", preview="preview"):
-    command = [os.environ["PROGRAM"], "rig", "picture", "timings"]
-    command += ["--table", table, "--preview", preview]
-    return subprocess.run(command, stdout=stdout, stderr=subprocess.PIPE)
+    return subprocess.run(command(table, preview), stdout=stdout, stderr=subprocess.PIPE)
 
 
 reader, closed_pipe = os.pipe()

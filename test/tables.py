@@ -3,7 +3,9 @@
 # Lengths, angles and currents are in thousandths of the file's units.
 import random
 from fractions import Fraction
-from outputs import dead_lines, draw_dead, read_table, read_turn_limits, run
+from dead_lamps import dead_lines, draw_dead
+from outputs import read_table, read_turn_limits
+from program import run
 
 random.seed(1)
 minute = 60_000_000

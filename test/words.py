@@ -4,7 +4,9 @@ import math, random, subprocess
 from collections import Counter
 from fractions import Fraction
 from itertools import combinations
-from outputs import dead_lines, read_table, run
+from dead_lamps import dead_lines
+from outputs import read_table
+from program import run
 
 random.seed(1)
 
