@@ -3,7 +3,8 @@
 // One gain dims the whole picture. Dimming only the heavy slots would leave dark wedges in it.
 import parallel
 import ./color { Light, full_light }
-import ./raster { Cell, Threshold }
+import ./dithering { Threshold }
+import ./raster { Cell }
 import ./rig { Rig }
 
 pub data Levels { red: u8, green: u8, blue: u8 }
