@@ -8,6 +8,15 @@ part proofs/dithering
 import ./arcs { SlotCount }
 import ./color { full_light }
 
+// The golden ratio's fractional part, in thousandths. Its multiples spread around a circle as
+// evenly as any number's can, so stepping by it puts neighbors' thresholds far apart.
+const stride_thousandths = 618
+
+// The square root of 2's fractional part, in millionths. Its multiples spread almost as evenly, so
+// however many rings there are, their offsets are far apart. With the golden ratio here too, each
+// ring's pattern would be about the last one's moved by a slot, and together they'd draw spirals.
+const offset_millionths = 414_214
+
 // A fraction of a level, which is added to a lamp's light before that's rounded down.
 pub type Threshold = u16 where it < full_light
 
@@ -34,16 +43,20 @@ pub fn Dither.new(slots: SlotCount, ring_index: Int) -> Dither {
   claim every count in 1..slots + 1 { result.is_spread_for(count) }
 
   // If every ring rounded up in the same slot, there would be spokes, and peaks in the current.
-  offset = ring_index * 414_214 % 1_000_000 * slots / 1_000_000
+  offset = ring_index * offset_millionths % 1_000_000 * slots / 1_000_000
 
-  // Steps of the golden ratio put neighbors' thresholds far apart. But a whole number that's near
-  // it may be nearer still to a simple fraction of the slots, and then the highest thresholds
-  // bunch.
-  var dither = Dither { slots, stride: u16(slots * 618 / 1000), offset: u16(offset) }
+  // A whole stride that's near the golden ratio may be nearer still to a simple fraction of the
+  // slots, and then the highest thresholds bunch.
+  first_stride = slots * stride_thousandths / 1000
+  var dither = Dither { slots, stride: u16(first_stride), offset: u16(offset) }
   while Int(dither.stride).gcd(slots) != 1 or not dither.is_spread() { dither.stride += 1 }
   dither
 }
 
+// Answers whether the pattern keeps a ring's light spread around it at every brightness: however
+// many places are rounded up, the step from each to the next is at most four times an even one.
+// It's proved right only when it says yes, since a wrong no would just pass over a good stride.
+//
 // Going `up` places on raises the rank by `rise`, and going `down` places on lowers it by `fall`.
 // So while at least as many places are rounded up as the larger of those, each has another that's
 // `up`, `down` or both further on. Euclid's algorithm gives such a pair for ever fewer places.
