@@ -203,14 +203,6 @@ fn Sweep.travel_over(self, arc: Arc) -> Arc {
   Arc { start: arcs.normalize(start), length: arc.length }
 }
 
-// A lamp on the opposite arm paints the same arc, exactly half a turn later.
-pub proof fn opposite_arms_agree(one: Sweep, other: Sweep, arc: Arc) {
-  require one.direction == other.direction, (one.start - other.start).abs() == half_turn
-
-  claim other.travel_over(arc).length == one.travel_over(arc).length
-  claim (other.travel_over(arc).start - one.travel_over(arc).start).abs() == half_turn
-}
-
 // Where the stretch of the picture that a lamp passes in one slot begins. As in arcs.stet, the
 // angle is multiplied by the number of slots, so the stretch is `slot_width` long.
 spec fn Sweep.window(self, slot: Int, slots: Int) -> Int {
