@@ -9,14 +9,15 @@ pub type Side = over | under
 // Each row of a capital needs a ring of its own.
 pub const fewest_rings = capital_height + 1
 
+// The radii here are those of rings.
 pub type Problem =
   | reversed
   | too_few_rings(count: Int, inner: Micrometers, outer: Micrometers)
   | too_close(inner: Micrometers, outer: Micrometers)
 
-// `inner` and `outer` are the positions, among the rings, of the two that capitals run between.
-pub type Rows { lamp_rings: [Ring], pub readonly side: Side, inner: Size, outer: Size }
-  where inner + capital_height <= outer < lamp_rings.size
+// Capitals run between the rings at the positions `first` and `last`, counting from the hub.
+pub type Rows { lamp_rings: [Ring], pub readonly side: Side, first: Size, last: Size }
+  where first + capital_height <= last < lamp_rings.size
 
 pub spec fn are_rising(lamp_rings: [Ring]) -> Bool {
   every at in 1..lamp_rings.size { lamp_rings[at - 1].radius < lamp_rings[at].radius }
@@ -31,20 +32,22 @@ spec fn is_nearest(lamp_rings: [Ring], wanted: Int, chosen: Int) -> Bool {
 }
 
 // Whether two rows are on rings that are at least a quarter of a lamp's width apart.
-spec fn Rows.are_apart(self, lower: Row, higher: Row, lamp_width: Int) -> Bool {
+spec fn Rows.are_far_enough(self, lower: Row, higher: Row, lamp_width: Int) -> Bool {
   @radius(lower) is some(low)
     and @radius(higher) is some(high)
     and 4 * (high - low).abs() >= lamp_width
 }
 
 // Whether that's so for every two of the capitals' seven rows.
-spec fn Rows.are_distinct(self, lamp_width: Int) -> Bool {
+spec fn Rows.are_all_far_enough(self, lamp_width: Int) -> Bool {
   every higher in 1..7 {
-    every lower in 0..higher { @are_apart(lower, higher, lamp_width) }
+    every lower in 0..higher { @are_far_enough(lower, higher, lamp_width) }
   }
 }
 
-spec fn has_room(
+// Whether there are seven rings or more from the one nearest `inner` to the one nearest `outer`,
+// and the rows on them are far enough apart.
+spec fn can_hold_capitals(
   lamp_rings: [Ring],
   lamp_width: Int,
   side: Side,
@@ -54,10 +57,10 @@ spec fn has_room(
   require lamp_rings.size > 0 and are_rising(lamp_rings)
 
   (first, last) = (nearest(lamp_rings, inner), nearest(lamp_rings, outer))
-  last - first + 1 >= 7
-    and Rows { lamp_rings, side, inner: first, outer: last }.are_distinct(lamp_width)
+  last - first + 1 >= 7 and Rows { lamp_rings, side, first, last }.are_all_far_enough(lamp_width)
 }
 
+// `inner` and `outer` are the radii that were asked for, and each moves to the nearest ring.
 pub fn between(
   lamp_rings: [Ring],
   lamp_width: Micrometers,
@@ -67,7 +70,8 @@ pub fn between(
 ) -> Rows {
   proved require lamp_rings.size > 0 and are_rising(lamp_rings)
 
-  claim fails == (inner > outer or not has_room(lamp_rings, lamp_width, side, inner, outer))
+  claim fails
+    == (inner > outer or not can_hold_capitals(lamp_rings, lamp_width, side, inner, outer))
 
   claim if succeeds {
     identical(result.lamp_rings, lamp_rings)
@@ -76,7 +80,7 @@ pub fn between(
       and is_nearest(lamp_rings, outer, result.outer_radius())
   }
 
-  claim if succeeds { result.are_distinct(lamp_width) }
+  claim if succeeds { result.are_all_far_enough(lamp_width) }
 
   if inner > outer { fail Problem.reversed }
   (first, last) = (nearest(lamp_rings, inner), nearest(lamp_rings, outer))
@@ -85,7 +89,7 @@ pub fn between(
     fail Problem.too_few_rings(count, lamp_rings[first].radius, lamp_rings[last].radius)
   }
 
-  font_rows = Rows { lamp_rings, side, inner: first, outer: last }
+  font_rows = Rows { lamp_rings, side, first, last }
   font_rows.refuse_close_rows(lamp_width)
   font_rows
 }
@@ -94,11 +98,11 @@ pub fn between(
 fn Rows.refuse_close_rows(self, lamp_width: Micrometers) {
   proved require are_rising(@lamp_rings)
 
-  claim fails == not @are_distinct(lamp_width)
+  claim fails == not @are_all_far_enough(lamp_width)
 
   for row in 0..capital_height {
     invariant every higher in 1..row + 1 {
-      every lower in 0..higher { @are_apart(lower, higher, lamp_width) }
+      every lower in 0..higher { @are_far_enough(lower, higher, lamp_width) }
     }
 
     (some(one), some(next)) =
@@ -109,7 +113,7 @@ fn Rows.refuse_close_rows(self, lamp_width: Micrometers) {
 
     // The rows below this one are further still from the next.
     proof rows_are_in_order(self, row, row + 1)
-    prove every lower in 0..row { @are_apart(lower, row + 1, lamp_width) } by {
+    prove every lower in 0..row { @are_far_enough(lower, row + 1, lamp_width) } by {
       rows_are_in_order(self, lower, row)
     }
   }
@@ -128,8 +132,8 @@ fn nearest(lamp_rings: [Ring], radius: Micrometers) -> Size {
   if is_nearer_below { above - 1 } else { above }
 }
 
-pub fn Rows.inner_radius(self) -> Micrometers { @lamp_rings[@inner].radius }
-pub fn Rows.outer_radius(self) -> Micrometers { @lamp_rings[@outer].radius }
+pub fn Rows.inner_radius(self) -> Micrometers { @lamp_rings[@first].radius }
+pub fn Rows.outer_radius(self) -> Micrometers { @lamp_rings[@last].radius }
 
 pub spec fn Rows.has_ring(self, radius: Int) -> Bool {
   any ring in @lamp_rings { ring.radius == radius }
@@ -146,10 +150,10 @@ pub fn Rows.radius(self, row: Row) -> Micrometers? {
     result == if @side is :over { @outer_radius() } else { @inner_radius() }
   }
 
-  steps = (row * (@outer - @inner) + capital_height / 2).floor_div(capital_height)
+  steps = (row * (@last - @first) + capital_height / 2).floor_div(capital_height)
   position = match @side {
-    :over => @inner + steps
-    :under => @outer - steps
+    :over => @first + steps
+    :under => @last - steps
   }
 
   @lamp_rings.get(position)?.radius
