@@ -20,7 +20,7 @@ pub data Placement { line: Int, inner: Micrometers, outer: Micrometers, extent: 
 
 // Bent words are fitted to the rig's rings and slots.
 pub fn parse(text: Str, hardware: Rig, lamp_rings: [Ring]) -> Drawing {
-  proved require lamp_rings.size > 0 and rows.are_rising(lamp_rings)
+  proved require lamp_rings.size > 0 and rig.are_rising(rings.radii_of(lamp_rings))
 
   var picture = Picture.new(), words = List<Placement>(), ink = color.white
   source.each_line(text, (edit line) => {
@@ -72,7 +72,7 @@ fn read_bent_words(
   hardware: Rig,
   lamp_rings: [Ring],
 ) -> (Sketch, Placement) {
-  proved require lamp_rings.size > 0 and rows.are_rising(lamp_rings)
+  proved require lamp_rings.size > 0 and rig.are_rising(rings.radii_of(lamp_rings))
 
   width = read_size(edit line, "a pen width")
   center = rig.read_angle(edit line)

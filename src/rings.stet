@@ -19,6 +19,8 @@ fn Ring.area(self) -> F64 {
 
 fn Ring.area_per_lamp(self) -> F64 { @area() / F64(@lamps.size) }
 
+pub spec fn radii_of(rings: [Ring]) -> [Micrometers] { rings.map(ring => ring.radius) }
+
 spec fn works_at(lamp: Lamp, radius: Int) -> Bool { not lamp.is_dead and lamp.radius == radius }
 
 // Whether these positions are those of all the working lamps at one radius.
@@ -53,12 +55,12 @@ pub fn of(hardware: Rig) -> List<Ring> {
       and ring.radius == hardware.lamps[ring.lamps[0]].radius
   }
 
-  claim rig.are_rising(result.map(ring => ring.radius))
+  claim rig.are_rising(radii_of(result))
   claim every lamp in 0..hardware.lamps.size {
     hardware.lamps[lamp].is_dead or any ring in result { ring.lamps.has(Size(lamp)) }
   }
 
-  claim bands.keep_rules(result.map(ring => ring.band), hardware, result.map(ring => ring.radius))
+  claim bands.keep_rules(result.map(ring => ring.band), hardware, radii_of(result))
   claim are_even(result)
 
   by_ring = lamps_by_ring(hardware.lamps)
@@ -70,7 +72,7 @@ pub fn of(hardware: Rig) -> List<Ring> {
 
   shared = with_shares(unshared)
   prove every at, positions in by_ring { shared[at].lamps == positions }
-  prove shared.map(ring => ring.radius) == radii
+  prove radii_of(shared) == radii
   prove shared.map(ring => ring.band) == ring_bands
   shared
 }

@@ -1,7 +1,7 @@
 // Chooses a ring for each row of the font, so that no stroke of bent words falls between two.
 import ./font { Row, capital_height }
-import ./rig { Micrometers }
-import ./rings { Ring }
+import ./rig { Micrometers, are_rising }
+import ./rings { Ring, radii_of }
 
 // Words over the hub have their tops outward, and words under it have them toward the hub.
 pub type Side = over | under
@@ -18,10 +18,6 @@ pub type Problem =
 // Capitals run between the rings at the positions `first` and `last`, counting from the hub.
 pub type Rows { lamp_rings: [Ring], pub readonly side: Side, first: Size, last: Size }
   where first + capital_height <= last < lamp_rings.size
-
-pub spec fn are_rising(lamp_rings: [Ring]) -> Bool {
-  every at in 1..lamp_rings.size { lamp_rings[at - 1].radius < lamp_rings[at].radius }
-}
 
 // Whether no ring is nearer to the wanted radius than the chosen one, or as near and further out.
 spec fn is_nearest(lamp_rings: [Ring], wanted: Int, chosen: Int) -> Bool {
@@ -54,7 +50,7 @@ spec fn can_hold_capitals(
   inner: Micrometers,
   outer: Micrometers,
 ) -> Bool {
-  require lamp_rings.size > 0 and are_rising(lamp_rings)
+  require lamp_rings.size > 0 and are_rising(radii_of(lamp_rings))
 
   (first, last) = (nearest(lamp_rings, inner), nearest(lamp_rings, outer))
   last - first + 1 >= 7 and Rows { lamp_rings, side, first, last }.are_all_far_enough(lamp_width)
@@ -68,7 +64,7 @@ pub fn between(
   inner: Micrometers,
   outer: Micrometers,
 ) -> Rows {
-  proved require lamp_rings.size > 0 and are_rising(lamp_rings)
+  proved require lamp_rings.size > 0 and are_rising(radii_of(lamp_rings))
 
   claim fails
     == (inner > outer or not can_hold_capitals(lamp_rings, lamp_width, side, inner, outer))
@@ -96,7 +92,7 @@ pub fn between(
 
 // Rows on rings that nearly coincide would run together, so that a B looks like an O.
 fn Rows.refuse_close_rows(self, lamp_width: Micrometers) {
-  proved require are_rising(@lamp_rings)
+  proved require are_rising(radii_of(@lamp_rings))
 
   claim fails == not @are_all_far_enough(lamp_width)
 
@@ -121,7 +117,7 @@ fn Rows.refuse_close_rows(self, lamp_width: Micrometers) {
 
 // Returns the position of the nearest ring, or of the outer one on a tie.
 fn nearest(lamp_rings: [Ring], radius: Micrometers) -> Size {
-  proved require lamp_rings.size > 0 and are_rising(lamp_rings)
+  proved require lamp_rings.size > 0 and are_rising(radii_of(lamp_rings))
 
   claim result < lamp_rings.size and is_nearest(lamp_rings, radius, lamp_rings[result].radius)
 
@@ -161,7 +157,7 @@ pub fn Rows.radius(self, row: Row) -> Micrometers? {
 
 // No two rows share a ring or change places, so no stroke collapses or turns over.
 pub proof fn rows_are_in_order(font_rows: Rows, lower: Row, higher: Row) {
-  require lower < higher, are_rising(font_rows.lamp_rings)
+  require lower < higher, are_rising(radii_of(font_rows.lamp_rings))
 
   claim if font_rows.radius(lower) is some(low) and font_rows.radius(higher) is some(high) {
     if font_rows.side is :over { low < high } else { low > high }
