@@ -2,17 +2,17 @@
 import cli
 import io
 import system
-import ./arcs
-import ./drawing { Drawing, Placement }
-import ./motor { Turn }
+import ./drawing { Drawing }
+import ./motor
 import ./png
-import ./power { Dimmed }
+import ./power
 import ./preview
 import ./raster
 import ./rig { Rig }
 import ./rings
 import ./slot_table
 import ./source { Mistake }
+import ./summary
 
 // `save` is the only way to change a file, and `run` says when it's called.
 claim never uses files except [files.read, save]
@@ -164,47 +164,14 @@ fn run(options: Options) {
   refuse_to_overwrite(options.preview_file, [options.table_file])
   save(options.preview_file, png.encode(view.width, view.rows))
 
-  summary = table_summary(hardware, dimmed, packed.size)
-    + motor_summary(turns)
-    + words.map(words_summary).join("")
-  if is_stdout_taken { io.print_error(summary.trim_end()) } else { print(summary) }
+  report = summary.of(hardware, dimmed, packed.size, turns, words)
+  if is_stdout_taken { io.print_error(report.trim_end()) } else { print(report) }
 }
 
-fn print(summary: Str) {
-  io.write_stdout(summary) catch e {
+fn print(text: Str) {
+  io.write_stdout(text) catch e {
     fail Failure { exit_code: cannot_write, message: e.unquoted() }
   }
-}
-
-fn table_summary(hardware: Rig, dimmed: Dimmed, table_size: Int) -> Text {
-  slots = hardware.slots.with_noun("slot", "slots")
-  lamps = hardware.lamps.size.with_noun("lamp", "lamps")
-  dead = hardware.lamps.count(lamp => lamp.is_dead)
-  dead_note = if dead > 0 { " ({dead.with_commas()} dead)" } else { "" }
-  peak = source.show_thousandths(power.peak_microamps(hardware, dimmed.slots))
-  limit = source.show_thousandths(hardware.supply.limit)
-  percent = 100 * Int(dimmed.gain) / Int(power.full_gain(hardware))
-  """
-    table:   {slots} of {lamps}{dead_note}, in {table_size.with_commas()} bytes
-    current: at most {peak} of {limit} mA, at {percent}% brightness
-
-    """
-}
-
-fn motor_summary(turns: [Turn]) -> Text {
-  tilts = turns.filter_map(turn => turn.tilt())
-  lit = "lit in {tilts.size.with_commas()} of {turns.size.with_noun("turn", "turns")}"
-  if tilts.max_by(tilt => tilt) is some(worst) {
-    "motor:   {lit}, and within {worst.to_fixed(1)} degrees of upright\n"
-  } else {
-    "motor:   {lit}, since no turn follows one at an allowed speed\n"
-  }
-}
-
-fn words_summary(words: Placement) -> Text {
-  span = "from {source.show_thousandths(words.inner)} to {source.show_thousandths(words.outer)} mm"
-  tenths = (10 * words.extent + arcs.degree / 2) / arcs.degree
-  "words:   line {words.line} is on the rings {span}, and takes {tenths / 10}.{tenths % 10} degrees\n"
 }
 
 fn main() -> u8 {
