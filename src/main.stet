@@ -45,6 +45,9 @@ const bad_input = 1
 const cannot_start = 2
 const cannot_write = 3
 
+const null_device: Path = "/dev/null"
+const standard_output: Path = "/dev/stdout"
+
 fn load<T: Owned>(file: cli.File, parse: fn(Str) -> T fails Mistake) -> T {
   bytes = io.read(file.path()) catch e {
     fail Failure { exit_code: cannot_start, message: e.unquoted() }
@@ -62,17 +65,11 @@ fn is_same_file(one: Path, other: Path) -> Bool {
   }
 }
 
-fn null_device() -> Path { "/dev/null" }
-fn is_discarded(output: cli.File) -> Bool { is_same_file(output.path(), null_device()) }
-
-// Whether what's printed would end up in this output.
-fn is_standard_output(output: cli.File) -> Bool {
-  is_same_file(output.path(), "/dev/stdout") and not is_discarded(output)
-}
+fn is_discarded(output: cli.File) -> Bool { is_same_file(output.path(), null_device) }
 
 fn refuse_to_overwrite(output: cli.File, others: [cli.File]) {
   claim if succeeds {
-    io.is_same_file(output.path(), null_device()) returned true
+    io.is_same_file(output.path(), null_device) returned true
       or every other in others { io.is_same_file(output.path(), other.path()) returned false }
   }
 
@@ -86,12 +83,49 @@ fn refuse_to_overwrite(output: cli.File, others: [cli.File]) {
   }
 }
 
+fn check_outputs(options: Options) {
+  inputs = [options.rig_file, options.picture_file, options.timings_file]
+  refuse_to_overwrite(options.table_file, inputs)
+  refuse_to_overwrite(options.preview_file, inputs)
+  refuse_to_overwrite(options.preview_file, [options.table_file])
+}
+
+fn save_outputs(options: Options, packed: [u8], view: preview.Image) {
+  save(options.table_file, packed)
+
+  // Two names can only be seen to be one file once it exists.
+  refuse_to_overwrite(options.preview_file, [options.table_file])
+  save(options.preview_file, png.encode(view.width, view.rows))
+}
+
 fn save(file: cli.File, bytes: [u8]) {
   claim before io.save(path, contents, _) { identical(path, file.path()) and contents == bytes }
   claim never uses files except [io.save]
 
   io.save(file.path(), bytes) catch e {
     fail Failure { exit_code: cannot_write, message: e.unquoted() }
+  }
+}
+
+type Stream = stdout | stderr
+
+// The summary goes to standard error if it would otherwise end up in an output. Ask before saving,
+// which can replace the file that standard output goes to.
+fn summary_stream(options: Options) -> Stream {
+  outputs = [options.table_file, options.preview_file]
+  if outputs.any(is_standard_output) { :stderr } else { :stdout }
+}
+
+fn is_standard_output(output: cli.File) -> Bool {
+  is_same_file(output.path(), standard_output) and not is_discarded(output)
+}
+
+fn print(stream: Stream, lines: Str) {
+  match stream {
+    :stderr => io.print_error(lines.trim_end())
+    :stdout => io.write_stdout(lines) catch e {
+      fail Failure { exit_code: cannot_write, message: e.unquoted() }
+    }
   }
 }
 
@@ -148,30 +182,14 @@ fn run(options: Options) {
     fail Failure { exit_code: cannot_start, message }
   }
 
-  inputs = [options.rig_file, options.picture_file, options.timings_file]
-  refuse_to_overwrite(options.table_file, inputs)
-  refuse_to_overwrite(options.preview_file, inputs)
-  refuse_to_overwrite(options.preview_file, [options.table_file])
-  is_stdout_taken =
-    is_standard_output(options.table_file) or is_standard_output(options.preview_file)
+  check_outputs(options)
+  stream = summary_stream(options)
 
   dimmed = power.dim(hardware, raster.render(hardware, lamp_rings, image))
   packed = slot_table.encode(hardware, dimmed.slots)
   view = preview.draw(hardware, lamp_rings, dimmed.slots, turns, options.frames, options.size)
-  save(options.table_file, packed)
-
-  // Two names can only be seen to be one file once it exists.
-  refuse_to_overwrite(options.preview_file, [options.table_file])
-  save(options.preview_file, png.encode(view.width, view.rows))
-
-  report = summary.of(hardware, dimmed, packed.size, turns, words)
-  if is_stdout_taken { io.print_error(report.trim_end()) } else { print(report) }
-}
-
-fn print(text: Str) {
-  io.write_stdout(text) catch e {
-    fail Failure { exit_code: cannot_write, message: e.unquoted() }
-  }
+  save_outputs(options, packed, view)
+  print(stream, summary.of(hardware, dimmed, packed.size, turns, words))
 }
 
 fn main() -> u8 {
