@@ -1,19 +1,62 @@
 # spinarm
-Turns circles, polygons and stroke lettering into time slots for a row of RGB lamps on a spinning arm. It cuts each shape with each lamp's ring, fills the arcs into slots, dims the crowded center, and keeps every slot within a current limit. It writes the packed slot table, and a PNG of what a viewer would see as the motor wanders.
+A row of RGB lamps on a spinning arm can paint a picture in the air, if each lamp changes color at just the right moments. spinarm is a command that works out those moments. You give it three text files: a *rig* that describes your lamps, a *picture* made of circles, polygons and lettering, and the *timings* of a simulated motor. It writes a table for the arm's firmware to play, and a PNG preview of what a viewer would see as the motor wanders.
+
+Each lamp follows a circle, which is called its *ring*, and one turn is divided into equal *slots*. The table has a red, green and blue level for every lamp in every slot. Lamps near the hub have less area to light, so spinarm dims them until the disk looks even. If any slot would draw more current than you allow, it dims the whole picture until that slot fits, even if that leaves it dark.
+
+## A first run
+Build the program in the project's top folder:
 
     stet build -o tmp/spinarm
+
+Then paste these commands, which write the three inputs and run it on them:
+
+```sh
+cat > tmp/first.rig <<'END'
+# One arm of 32 lamps, the first 2.5 mm from the hub and each 2.5 mm from the next.
+strip 0 2.5 2.5 32
+lamp-width 2.5
+slots 360
+speed 900 1800
+channel-current 20
+current-limit 1000
+END
+
+cat > tmp/first.picture <<'END'
+# A blue disk, with a yellow triangle and a white word on it.
+color 2040c0
+circle 0 0 85
+color ffd040
+polygon 0 70  -30 20  30 20
+color ffffff
+text 7 0 -35 40 "HI"
+END
+
+cat > tmp/first.timings <<'END'
+# Eight turns at about 1,200 rpm, in microseconds.
+50000 50000 50200 50400 50400 50200 50000 50000
+END
+
+tmp/spinarm tmp/first.rig tmp/first.picture tmp/first.timings \
+  --table tmp/first.slots --preview tmp/first.png
+```
+
+That writes the table to tmp/first.slots and the preview to tmp/first.png, and prints this summary:
+
+    table:   360 slots of 32 lamps, in 34,580 bytes
+    current: at most 596 of 1000 mA, at 100% brightness
+    motor:   lit in 7 of 8 turns, and within 1.5 degrees of upright
+
+The second line gives the current of the heaviest slot, and 100% means that the limit didn't dim the picture. The third says how many turns were lit, and how far the picture leaned as the speed changed. The first turn is always dark, since its speed hasn't been measured yet.
+
+## Options and exit codes
+The preview is one long exposure of all the turns. With `--frames N`, it's a grid of N exposures in order. `--size N` sets a frame's width, which is otherwise 640 pixels. The six frames of this larger demo show the motor too slow, speeding up, wandering, in gusts, steady, and running away:
+
     tmp/spinarm demo/fan.rig demo/night.picture demo/wander.timings \
       --table tmp/night.slots --preview tmp/night.png --frames 6
 
-That prints:
+If an output is standard output, as with `--table /dev/stdout`, the summary goes to standard error. For just the summary, use `--table /dev/null --preview /dev/null`. Naming any other one file for both outputs is refused, and so is an output that would overwrite an input.
 
-    table:   720 slots of 96 lamps, in 207,380 bytes
-    current: at most 1066.259 of 2000 mA, at 100% brightness
-    motor:   lit in 90 of 120 turns, and within 9.3 degrees of upright
-
-The preview is one long exposure of all the turns, or with `--frames N`, a grid of N exposures in order. The demo's six show the motor too slow, speeding up, wandering, in gusts, steady, and running away. `--size N` sets a frame's width, which is otherwise 640 pixels.
-
-It exits with 1 for a mistake in a file, 2 for a wrong option or a file that can't be read, and 3 if an output or the summary can't be written. If an output is standard output, as with `--table /dev/stdout`, the summary goes to standard error. For just the summary, use `--table /dev/null --preview /dev/null`. Naming any other one file for both outputs is refused.
+The program exits with 1 for a mistake in a file, 2 for a wrong option or a file that can't be read, and 3 if an output or the summary can't be written.
 
 ## The three inputs
 Each is plain text, and `#` begins a comment. Lengths are in mm from the hub, with x to the viewer's right and y up. Angles are in degrees, clockwise from straight up.
@@ -25,7 +68,7 @@ Each is plain text, and `#` begins a comment. Lengths are in mm from the hub, wi
 | `arm ANGLE RADIUS...` | Lamps at these radii. Repeat it, or `strip`, for more arms |
 | `strip ANGLE FIRST PITCH COUNT` | Evenly spaced lamps. A negative pitch runs inward, and on through the hub |
 | `dead N...` | These lamps have burnt out. See below |
-| `lamp-width MM` | How wide a band one lamp lights |
+| `lamp-width MM` | The width that one lamp lights. It reaches half of that to each side of its ring |
 | `slots N` | Slots in a turn |
 | `speed LOW HIGH` | The allowed range, in rpm |
 | `channel-current MA` | What one color of one lamp draws at its top level |
@@ -48,6 +91,11 @@ Each is plain text, and `#` begins a comment. Lengths are in mm from the hub, wi
 
 **The timings** are the length of each turn in microseconds, with spaces or new lines between them. They only affect the preview and the summary's `motor` line.
 
+## How light is shared
+Each ring has a *band* of the disk to light, and its lamps are dimmed in proportion to that band's area. The working lamps at one radius share a ring and its band, and rings that overlap meet halfway. A *chain* is a series of lamps, dead or not, each less than a lamp's width from the next. The bands at the two ends of a chain may be cut back, so that they don't make bright rims. The whole rule is in src/bands.stet.
+
+Light is worked out in 32,768ths of full. Where it falls between two levels it's *dithered*, which means that some slots around the ring are rounded up and the rest down. So a dim color with few bits is lit in only some slots, and what's painted can round to dark with a thin pen, a dim color or few bits. With `bits 1`, even a 3 mm pen can lose a dot of bent words on demo/dozen.rig.
+
 ## Dead lamps
 A lamp that has burnt out still passes data down the strip, so leave it in the rig and mark it:
 
@@ -60,7 +108,7 @@ Each N is a lamp's place in the wiring order, counting from 1. The line may come
 
 A dead lamp keeps its place in the table, with all three levels 0 in every slot. It gives no light in the preview, and still draws its idle current.
 - **Brightness** is evened out among the working lamps, and is as high as they and the current limit allow. If a single arm's outermost lamp dies, the next can run at full. If a lamp shared its ring, the others there make up for it, and the rest of the picture may be dimmed to match.
-- **Overlapping lamps** cover for a dead one. Where dead lamps leave a gap inside a chain of overlapping lamps, the working lamp on each side takes all of it that it can reach, up to halfway to the other. Dead lamps at the end of a chain just make it shorter.
+- **Overlapping lamps** cover for a dead one. Where dead lamps leave a gap inside a chain, the working lamp on each side takes all of it that it can reach, up to halfway to the other. Dead lamps at the end of a chain just make it shorter. Every other edge of a band is where it would be with the dead lamps taken out.
 - **The whole picture can be dimmed** by one dead lamp, on a single arm too, if its neighbor then has more to light than any lamp had before. The summary's brightness counts only the current limit's dimming, so it may still say 100%.
 - **Bent words** skip a radius whose lamps are all dead, so that no stroke is lost. That can move them, or have them refused.
 
@@ -102,27 +150,35 @@ The file's layout is at the top of src/slot_table.stet. Levels are proportional 
 The preview assumes firmware that works as src/controller.stet does. At each pulse it predicts the next turn's length, and sets a pace that ends the table just as the next pulse is due. It's dark until it has measured a turn, after a turn outside the allowed range, and as soon as a turn has taken too long.
 
 ## What's proved
-The proofs start from the rig and the picture as they were read. Reading the three files, printing the summary and drawing the preview are only tested. The rules about speed and staying upright are proved of src/controller.stet, so they hold only for firmware that works as it does.
+`stet prove` shows that the statements below hold for every input. They start from the rig and the picture as they were read, and the next section lists what they leave out.
 - **The table.** The saved bytes read back, by the layout in src/slot_table.stet, as exactly the levels that were worked out from that rig and that picture.
 - **Current.** No slot in the saved table draws more than the limit, and the picture is dimmed no further than that needs. The peak that's worked out for the summary is at least what any slot draws.
-- **Speed.** The lamps are lit exactly when the last turn's speed was allowed and this turn isn't already too slow. So the first turn that's too fast is still lit. The table's header allows exactly the turns whose speed the rig allows.
-- **No gap or doubled slot.** Each angle of a ring gets the top shape's color once, even across the starting angle. In each slot, a working lamp has the light of just the stretch that it passes then, at any lamp angle and either way around. While the lamps are lit, the controller stays on its slot or moves to the next, and a pulse doesn't change the slot. Finding where each shape meets a ring, and that no circle, polygon, line or straight text is left out, are only tested.
+- **No gap or doubled slot.** Given the arcs in which the shapes meet a ring, each angle gets the top shape's color once, even across the starting angle. In each slot, a working lamp has the light of just the stretch that it passes then, at any lamp angle and either way around.
 - **Opposite arms.** With an even number of slots, two working lamps at one radius on opposite arms have the same levels in the saved table, half a turn apart. With an odd number their slots don't line up, but each still shows just the stretch that it passes.
-- **Upright.** Whatever came before, after three turns at one allowed speed, the next such turn has every slot in its place. In any turn, the picture leans by no more than the tilt that's worked out for that turn, plus one slot. That the tilt isn't overstated, and how small it stays while the speed changes, are only tested.
-- **Dead lamps.** In the saved table, a dead lamp has all three levels 0 in every slot, and its idle current counts toward the limit. Every working lamp keeps its place, and paints its own ring. Light is shared among all the working lamps, and bent words go by their rings alone. Between two working rings in one chain of overlapping lamps, dead ones included, each one's band goes as far as its lamps reach, up to halfway to the other. Which lamps a `dead` line marks, and that dead lamps widen no other band, are only tested.
-- **Even brightness.** Each ring has a band of the disk to light, and its working lamps are dimmed so that every band gets the same light for its area. One ring is dimmed only by the current limit. Bands never overlap, lie within their lamps' reach, and are at least as wide as what those lamps alone light. So a ring that overlaps no other has exactly the band that it sweeps.
-  - Each level is less than one level from the exact amount. With few bits that's a large error, and that dithering averages it out is only tested.
-  - On a ring of one color, the step from one slot that's rounded up to the next is at most four times what an even spread would give, even across the starting angle. Each run checks the order in which its slots are rounded up, and tries another if that fails. It's proved that an order which passes keeps the limit. That one is found is tested for every number of slots, and that the levels follow the order is only tested.
-  - How even overlapping lamps look is only tested. In the layouts tried, what a lamp sweeps is on average 0.4 to 1.3 times as bright as it should be, and the middle of a strip is even if its pitch divides the lamps' width. Stripes can be further off, which the preview shows.
-- **Bent words.** INNER and OUTER move to the nearest rings, and are refused exactly when they're reversed, span fewer than seven, or would put two of the capitals' rows less than a quarter of a lamp's width apart. Each row that's used has a ring of its own, in order. In words that are accepted, every end and corner is painted in its column on its row's ring, unless a later shape hides it. The strokes stay within ROOM, centered on ANGLE, and columns are at least a slot apart. The other rules here hold for them as for any shape.
-  - What's painted can still round to dark, with a thin pen, a dim color or few bits. With `bits 1`, even a 3 mm pen can lose a dot on demo/dozen.rig.
-  - These are only tested: that the strokes go into the picture in the words' color and with nothing added, which rings the rows other than the baseline and the top get, the widths of the columns and the pen, what's painted between the corners, and that words aren't refused needlessly for a tail or their columns.
-- **Your files.** Nothing is saved until all three inputs have been read without a mistake. Each output, unless it's /dev/null, is checked not to be one of the inputs before it's saved. That the preview doesn't replace the table, and that a failing disk leaves each output whole, are only tested.
+- **Even brightness.** Every band gets the same light for its area, and one ring is dimmed only by the current limit. Bands never overlap, lie within their lamps' reach, and are at least as wide as what those lamps alone light. So a ring that overlaps no other has exactly the band that it sweeps. Each level is less than one level from the light that was worked out for it.
+- **Dithering.** Each run checks the order in which a ring's slots are rounded up, and tries another if the check fails. In an order that passes, the step from one slot that's rounded up to the next is at most four times what an even spread would give, even across the starting angle.
+- **Dead lamps.** In the saved table, a dead lamp has all three levels 0 in every slot, and its idle current counts toward the limit. Every working lamp keeps its place and paints its own ring, and light is shared among the working lamps alone. Between two working rings in one chain, each one's band goes as far as its lamps reach, up to halfway to the other.
+- **Bent words.** INNER and OUTER move to the nearest rings. They're refused exactly when they're reversed, span fewer than seven rings, or would put two of the capitals' rows less than a quarter of a lamp's width apart. Each row that's used has a ring of its own, in order. In words that are accepted, every end and corner is painted in its column on its row's ring, unless a later shape hides it. The strokes stay within ROOM, centered on ANGLE, and columns are at least a slot apart. The other statements here hold for bent words as for any shape.
+- **Your files.** Nothing is saved until all three inputs have been read without a mistake. Each output, unless it's /dev/null, is checked not to be one of the inputs before it's saved.
+
+The next two are proved of src/controller.stet, so they hold only for firmware that works as it does.
+- **Speed.** The lamps are lit exactly when the last turn's speed was allowed and this turn isn't already too slow. So the first turn that's too fast is still lit. The table's header allows exactly the turns whose speed the rig allows.
+- **Upright.** While the lamps are lit, the controller stays on its slot or moves to the next, and a pulse doesn't change the slot. Whatever came before, after three turns at one allowed speed, the next such turn has every slot in its place. In any turn, the picture leans by no more than the tilt that's worked out for that turn, plus one slot.
+
+Indexes, sums and ranges that aren't proved safe are checked at run time, and the proofs say nothing about a run that such a check stops.
 
 ## What's only tested
-Besides what's named above, the geometry is compared with plain point-by-point versions, even with corners that differ only in their last digits, and brightness with a model that knows nothing of the bands. The lettering, the colors and the preview are tested too. Scripts in test/ read the built program's table and PNG back with a separate reader, check drawn rigs' tables against the numbers in their rig files, check bent words against a plain model, and check their previews against their tables.
+`stet test --scripts` tries the following on examples and on generated inputs. None of it is proved.
+- **Reading and showing.** Reading the three files is only tested, and that includes the colors, the font and which lamps a `dead` line marks. So are printing the summary and drawing the preview.
+- **Shapes.** Tests check where each shape meets a ring, and that no circle, polygon, line or straight text is left out. They compare the geometry with plain point-by-point versions, even with corners that differ only in their last digits.
+- **Even brightness.** Tests check how far the ends of a chain are cut back, and compare overlapping lamps with a model that knows nothing of the bands. In the layouts tried, what a lamp sweeps is on average 0.4 to 1.3 times as bright as it should be, and the middle of a strip is even if its pitch divides the lamps' width. Stripes can be further off, which the preview shows.
+- **Dithering.** Tests check that an order which passes is found for every number of slots, that the levels on a ring of one color follow it, and that they average out to the right light. That matters most with few bits, where one level is a large error.
+- **Dead lamps.** Tests check that only the edges of bands that face a gap in a chain differ from what they'd be with the dead lamps taken out.
+- **Bent words.** Tests check that words are set on the rig's working rings with the numbers from their line, and that their strokes go into the picture in their color and with nothing added. They also check which rings the rows other than the baseline and the top get, the widths of the columns and the pen, what's painted between the corners, and that words aren't refused needlessly for a tail or their columns.
+- **Your files.** Tests check that the preview doesn't replace the table, and that a failing disk leaves each output whole, either old or new.
+- **Upright.** Tests check that the tilt isn't overstated, and how small it stays while the speed changes.
 
-Indexes, sums and ranges that aren't proved safe are checked at run time, and the proofs say nothing about a run that such a check stops. No real firmware has been tried.
+The scripts in test/ run the built program, and read its table and PNG back with a separate reader. They check tables against the numbers in their rig files, bent words against a plain model, and previews against their tables. They also run this page's examples. No real firmware has been tried.
 
 ## Size and speed
 A table holds up to 65,535 slots and 65,535 lamps, as memory allows: a run takes about 45 bytes for each lamp in each slot, counting at least four slots for each pixel of `--size`. The preview takes about 6 more for each pixel of all its frames, and is slower the more lamps overlap. On four cores, 144 lamps in 1,024 slots take 0.02 s. 1,024 lamps in 8,192 slots take 0.2 s, or 0.6 s with 100,000 shapes.

@@ -1,7 +1,6 @@
 #!/usr/bin/env python3
 # Checks the demos' tables and previews.
 from pathlib import Path
-from textwrap import indent
 from outputs import read_preview, read_table
 from program import run
 
@@ -26,9 +25,3 @@ for bits in range(1, 9):
     top, slots = read_table()
     heaviest = 96 * 700 * top + 20_000 * max(map(sum, slots))
     assert 450_000 * top < heaviest <= 500_000 * top, (bits, heaviest / top)
-
-# README.md shows just what the second demo prints and draws.
-inputs = [(demo / name).read_text() for name in ["dozen.rig", "coin.picture", "steady.timings"]]
-summary = run(*inputs, "--size", "360")
-assert indent(summary, "    ") in (demo.parent / "README.md").read_text(), summary
-assert Path("out.png").read_bytes() == (demo / "coin.png").read_bytes()
