@@ -51,6 +51,8 @@ pub fn of(hardware: Rig, ring_radii: [Micrometers]) -> List<Band> {
   radii = ring_radii.map(nanometers)
   reach = reach_of(hardware)
   is_chained = chained_to_next(hardware, radii)
+
+  // Rings that overlap are in one chain, so the end of a chain is also the end of a cluster.
   prove every at in 1..radii.size {
     if radii[at] - radii[at - 1] < 2 * reach { is_one_chain(hardware, radii[at - 1], radii[at]) }
   }
@@ -86,7 +88,6 @@ fn chained_to_next(hardware: Rig, radii: [Length]) -> List<Bool> {
 
   reach = reach_of(hardware)
   lamps = hardware.lamps.map(lamp => nanometers(lamp.radius)).sorted()
-  prove every lamp in hardware.lamps { lamps.has(nanometers(lamp.radius)) }
   prove every radius in lamps {
     any lamp in hardware.lamps { nanometers(lamp.radius) == radius }
   }

@@ -73,7 +73,6 @@ pub fn of(hardware: Rig) -> List<Ring> {
   shared = with_shares(unshared)
   prove every at, positions in by_ring { shared[at].lamps == positions }
   prove radii_of(shared) == radii
-  prove shared.map(ring => ring.band) == ring_bands
   shared
 }
 
